@@ -1,0 +1,15 @@
+# Notes
+
+## Open questions
+- **Where is the company's own Python module?** It didn't come with the spec, so this project has a stand-in with the three stages that the spec names. Its rules for ability and price, and the company file that feeds it, are our guesses.
+- **Is an absence counted by the piece or by the evening?** We count by the piece: a dancer who is in three pieces makes three absences. So a piece keeps its cover even if the same dancer's absence stops another piece, and hours are compared within each piece.
+- **Does "two parts in one piece" forbid learning two?** We take it to mean performing two, since a dancer who moves over has to know two. So, in both plans, one dancer may learn several parts of a piece.
+- **May the new plan take more hours in all?** We say yes, but only to cover absences that the old plan didn't. Those hours are shown apart.
+
+## Rules that always hold
+1. Nobody is given a part that they aren't listed as able to perform.
+2. Nobody performs two parts in one piece.
+3. A recasting fills every part with someone who is there and has learned it.
+4. Every absence that the old plan covered is still covered.
+5. Covering those absences never takes more rehearsal hours than it did, counting every link of their chains.
+6. An absence is left uncovered only if no amount of rehearsal could cover it.
