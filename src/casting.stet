@@ -1,0 +1,50 @@
+// A piece as the planner sees it, and a plan of who learns which of its parts.
+
+pub type Hours = Decimal(2)
+
+// The bound is far above any real price. It's there so that totals can't overflow.
+pub type Price = Hours where 0 <= it <= 1_000_000
+
+pub data Part {
+  name: Text,
+  dancer: Text,  // who performs it when nobody is away
+  // everyone who is listed as able to perform it, with their hours to learn it
+  able: Map<Text, Price>,
+}
+
+pub type Piece { pub readonly name: Text, pub readonly parts: List<Part> }
+  claim every part in @parts { part.able.has(part.dancer) }
+  claim every i in 0..@parts.size {
+    every j in 0..i { @parts[i].dancer != @parts[j].dancer }
+  }
+
+pub type Miscast = not_able(dancer: Text, part: Text) | two_parts(dancer: Text)
+
+pub fn Piece.new(name: Str, take parts: List<Part>) -> Piece {
+  for at, part in parts {
+    if not part.able.has(part.dancer) { fail Miscast.not_able(part.dancer, part.name) }
+    if parts[..at].any(other => other.dancer == part.dancer) { fail Miscast.two_parts(part.dancer) }
+  }
+
+  Piece { name, parts }
+}
+
+// Returns the position of a dancer's usual part, or none if they're spare in this piece.
+pub fn Piece.part_of(self, dancer: Str) -> Size? {
+  @parts.find_where(part => part.dancer == dancer)
+}
+
+pub data Lesson { dancer: Text, hours: Price }
+
+// Says who learns each part, in the piece's order. With one dancer away, a second learner for a
+// part would never cover more. What makes a chain is that a learner may have a part of their own.
+pub data Plan { lessons: List<Lesson?> }
+
+pub fn Plan.hours(self) -> Hours { @lessons.sum(lesson => lesson?.hours else 0) }
+
+// Every lesson is for a dancer who is listed as able to perform the part, at the listed price.
+pub fn Plan.fits(self, piece: Piece) -> Bool {
+  @lessons.size == piece.parts.size and every at in 0..@lessons.size {
+    @lessons[at] is not some(lesson) or piece.parts[at].able.get(lesson.dancer) == lesson.hours
+  }
+}

@@ -1,0 +1,78 @@
+// Tries one absence against a plan.
+import ./casting { Piece, Plan }
+
+// The parts that change hands, by position, each with its new dancer. They're in the order of the
+// chain, from the absent dancer's part to the one that a spare dancer fills.
+pub type Moves = Map<Size, Text>
+
+// Whether a piece can go on with `cast`, which names a dancer for each part, while the usual dancer
+// of the part `absent` is away.
+pub spec fn can_go_on(piece: Piece, plan: Plan, absent: Int, cast: [Text]) -> Bool {
+  cast.size == piece.parts.size == plan.lessons.size
+    and 0 <= absent < cast.size
+    and every at in 0..cast.size {
+      cast[at] != piece.parts[absent].dancer
+        and piece.parts[at].able.has(cast[at])
+        and (cast[at] == piece.parts[at].dancer or plan.lessons[at]?.dancer == cast[at])
+        and every other in 0..cast.size { other == at or cast[other] != cast[at] }
+    }
+}
+
+pub spec fn is_covered(piece: Piece, plan: Plan, absent: Int) -> Bool {
+  any cast: List<Text> { can_go_on(piece, plan, absent, cast) }
+}
+
+pub spec fn cast_after(piece: Piece, moves: Moves) -> [Text] {
+  range_list(0, piece.parts.size).map(at => moves.get(at) else piece.parts[at].dancer)
+}
+
+// Returns who moves where when the dancer of the part `absent` is away, or none if the piece can't
+// go on.
+pub fn recast(piece: Piece, plan: Plan, absent: Size) -> Moves? {
+  proved require plan.fits(piece), absent < piece.parts.size
+  claim if result is some(moves) { can_go_on(piece, plan, absent, cast_after(piece, moves)) }
+  claim (result is not none) == is_covered(piece, plan, absent)
+  claim terminates
+
+  var moves = Moves(), vacant = absent
+  loop {
+    invariant vacant < piece.parts.size and not moves.has(vacant)
+    invariant is_chain_to(piece, plan, absent, moves, vacant)
+    invariant every cast: List<Text> {
+      if can_go_on(piece, plan, absent, cast) { follows_chain(piece, cast, moves, vacant) }
+    }
+
+    decreases piece.parts.size - moves.size
+
+    lesson = try plan.lessons[vacant]
+    moves[vacant] = lesson.dancer
+    proof pigeonhole_in_range(moves.keys(), at => at, 0, piece.parts.size)
+    vacant = piece.part_of(lesson.dancer) else return moves
+
+    // The learner is away, or has already moved to another part.
+    if moves.has(vacant) { return none }
+  }
+}
+
+// Each move so far takes a different learner out of a part that has been refilled or is `vacant`.
+spec fn is_chain_to(piece: Piece, plan: Plan, absent: Size, moves: Moves, vacant: Size) -> Bool {
+  (absent == vacant or moves.has(absent)) and every at, dancer in moves {
+    at < plan.lessons.size
+      and plan.lessons[at]?.dancer == dancer
+      and piece.part_of(dancer) is some(from)
+      and from != absent
+      and (from == vacant or moves.has(from))
+      and every other, mover in moves { other == at or mover != dancer }
+  }
+}
+
+// In `cast`, the dancers who have left their parts so far perform only parts that were refilled.
+spec fn follows_chain(piece: Piece, cast: [Text], moves: Moves, vacant: Size) -> Bool {
+  every from in 0..piece.parts.size {
+    every to in 0..piece.parts.size {
+      if (from == vacant or moves.has(from)) and cast.get(to) == piece.parts[from].dancer {
+        moves.has(to)
+      }
+    }
+  }
+}

@@ -1,0 +1,23 @@
+// Short ways to write pieces and plans in tests.
+import ./casting { Lesson, Part, Piece, Plan, Price }
+
+// A part that's named after its usual dancer, and that `others` could learn.
+pub fn part(dancer: Str, others: [(Text, Price)]) -> Part {
+  var able = Map<Text, Price>()
+  for (other, hours) in others { able[other] = hours }
+  able[dancer] = 0
+  Part { name: "{dancer}'s part", dancer, able }
+}
+
+pub fn piece_of(take parts: List<Part>) -> Piece {
+  Piece("Sample", parts) catch _ { panic("the sample is miscast") }
+}
+
+// A plan with a learner for each part, or "" for none.
+pub fn plan_of(piece: Piece, learners: [Text]) -> Plan {
+  lessons = List.filled_by(learners.size, at => {
+    piece.parts[at].able.get(learners[at]).map(hours => Lesson { dancer: learners[at], hours })
+  })
+
+  Plan { lessons }
+}
