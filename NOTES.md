@@ -13,3 +13,6 @@
 4. Every absence that the old plan covered is still covered.
 5. Covering those absences never takes more rehearsal hours than it did, counting every link of their chains.
 6. An absence is left uncovered only if no amount of rehearsal could cover it.
+
+## Other rules
+- Between plans of equal hours, the search prefers the one with fewer lessons for dancers who are already in the piece. Beyond that, a chain may be of any length.

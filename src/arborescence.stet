@@ -38,7 +38,7 @@ pub fn cheapest(node_count: Size, root: Size, edges: [Edge]) -> List<Size?> {
 fn Forest.new(node_count: Size, root: Size, edges: [Edge]) -> Forest {
   links = Graph.from_edges(node_count, edges.map(edge => (Int(edge.from), Int(edge.to))))
     else panic("an edge names a node that doesn't exist")
-  is_reached = links.reached([root])
+  is_reached = links.reached([root])  // allow(slow-guard): the list has one item
 
   var groups = List.filled(node_count, Group {})
   for at, edge in edges {
