@@ -16,3 +16,4 @@
 
 ## Other rules
 - Between plans of equal hours, the search prefers the one with fewer lessons for dancers who are already in the piece. Beyond that, a chain may be of any length.
+- Two dancers, two pieces or two parts of a piece can't have names that differ only in case or padding. Everywhere else, names and skills have to be spelled exactly.

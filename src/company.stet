@@ -1,0 +1,83 @@
+// The company file, which lists the dancers, the pieces and who usually performs what.
+import json { Json }
+import unicode
+
+pub type Name = Text
+  where not it.is_blank(), "can't be blank",
+    not it.chars.any(c => c.is_unsafe_to_print()), "can't have control characters"
+
+pub type Positive = Decimal(2) where it > 0
+pub type Mode = wheelchair | standing
+
+pub data Dancer {
+  name: Name,
+  mode: Mode,
+  hours_per_minute: Positive = 1,  // the rehearsal that they need for each minute of a new part
+  skills: List<Text> = [],
+}
+
+pub data PartEntry {
+  name: Name,
+  dancer: Name,
+  minutes: Positive,
+  only: Mode?,
+  needs: List<Text> = [],
+  known_by: List<Name> = [],
+}
+
+// A piece as the file describes it, before anyone has worked out who can perform its parts.
+pub data PieceEntry { name: Name, parts: List<PartEntry> }
+
+pub data Company { dancers: List<Dancer>, pieces: List<PieceEntry> }
+Company is Json
+
+pub type Mistake =
+  | repeated_dancer(Text)
+  | repeated_piece(Text)
+  | repeated_part(piece: Text, part: Text)
+  | unknown_dancer(piece: Text, dancer: Text)
+
+Mistake is Shown {
+  fn text(self) -> Text {
+    match self {
+      :repeated_dancer(name) => "two dancers are named {name}"
+      :repeated_piece(name) => "two pieces are named {name}"
+      :repeated_part(piece, part) => "{piece}: two parts are named {part}"
+      :unknown_dancer(piece, dancer) => "{piece}: no dancer is named \"{dancer}\""
+    }
+  }
+}
+
+pub fn Company.parse(source: [u8]) -> Company {
+  company = json.decode_strict<Company>(source)
+  dancers = company.dancers.map(dancer => dancer.name)
+  if first_repeat(dancers) is some(name) { fail Mistake.repeated_dancer(name) }
+  if first_repeat(company.pieces.map(piece => piece.name)) is some(name) {
+    fail Mistake.repeated_piece(name)
+  }
+
+  for piece in company.pieces { piece.check_names(dancers) }
+  company
+}
+
+fn PieceEntry.check_names(self, dancers: [Name]) {
+  if first_repeat(@parts.map(part => part.name)) is some(name) {
+    fail Mistake.repeated_part(@name, name)
+  }
+
+  for part in @parts {
+    for name in part.known_by + [part.dancer] {
+      if not dancers.has(name) { fail Mistake.unknown_dancer(@name, name) }
+    }
+  }
+}
+
+// Names are compared loosely, since a dancer who's entered twice would count as her own spare.
+fn first_repeat(names: [Name]) -> Text? {
+  var seen = Set<Text>()
+  for name in names {
+    if not seen.add(unicode.name_key(name)) { return name }
+  }
+
+  none
+}
