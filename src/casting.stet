@@ -20,6 +20,16 @@ pub type Piece { pub readonly name: Text, pub readonly parts: List<Part> }
 
 pub type Miscast = not_able(dancer: Text, part: Text) | two_parts(dancer: Text)
 
+pub Miscast is Shown {
+  fn text(self) -> Text {
+    match self {
+      :not_able(dancer, part) =>
+        "{dancer} is cast as {part}, but isn't listed as able to perform it"
+      :two_parts(dancer) => "{dancer} is cast in two parts"
+    }
+  }
+}
+
 pub fn Piece.new(name: Str, take parts: List<Part>) -> Piece {
   for at, part in parts {
     if not part.able.has(part.dancer) { fail Miscast.not_able(part.dancer, part.name) }

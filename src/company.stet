@@ -6,7 +6,8 @@ pub type Name = Text
   where not it.is_blank(), "can't be blank",
     not it.chars.any(c => c.is_unsafe_to_print()), "can't have control characters"
 
-pub type Positive = Decimal(2) where it > 0
+// The upper bound keeps any price that's made from two of these within a Decimal.
+pub type Positive = Decimal(2) where 0 < it <= 1_000_000
 pub type Mode = wheelchair | standing
 
 pub data Dancer {
@@ -37,7 +38,7 @@ pub type Mistake =
   | repeated_part(piece: Text, part: Text)
   | unknown_dancer(piece: Text, dancer: Text)
 
-Mistake is Shown {
+pub Mistake is Shown {
   fn text(self) -> Text {
     match self {
       :repeated_dancer(name) => "two dancers are named {name}"

@@ -38,7 +38,8 @@ test "a misspelled restriction is refused, and doesn't open the part to everyone
 }
 
 test "values are checked as they're read" {
-  expect complaint("2.5", each("0", "-1")) == `"pieces[1].parts[0].minutes": must be more than 0`
+  expect complaint("2.5", each("0", "-1", "1000000.01"))
+    == `"pieces[1].parts[0].minutes": must be more than 0 and at most 1000000`
   expect complaint("Lead", " ") == `"pieces[1].parts[0].name": can't be blank`
   expect complaint("Lead", `a\nb`) == `"pieces[1].parts[0].name": can't have control characters`
 }

@@ -1,0 +1,63 @@
+// Runs the company's old Python module, and checks what it returns. legacy.py answers the port.
+import glue
+import ./casting { Hours, Lesson, Part, Piece, Plan, Price }
+import ./company { Dancer, PartEntry, PieceEntry }
+
+// What the old module says about one part.
+pub data Listing { able: Map<Text, Hours>, understudy: Text? }
+
+pub port OldModule {
+  // Returns a listing for each of the piece's parts, in order.
+  list_parts(dancers: [Dancer], piece: PieceEntry) readonly -> List<Listing> fails glue.LibraryError
+}
+
+pub type BadListing =
+  | wrong_count
+  | stranger(dancer: Text)
+  | bad_price(dancer: Text, part: Text)
+  | bad_understudy(dancer: Text, part: Text)
+
+pub BadListing is Shown {
+  fn text(self) -> Text {
+    match self {
+      :wrong_count => "the old module listed the wrong number of parts"
+      :stranger(dancer) => "the old module listed {dancer}, who isn't in the company"
+      :bad_price(dancer, part) => "{dancer}'s price for {part} isn't from 0 to a million hours"
+      :bad_understudy(dancer, part) =>
+        "the old module gave {part} to {dancer}, who isn't both able and spare"
+    }
+  }
+}
+
+// Returns a piece with its lists and prices, and the old module's plan for it.
+pub fn consult(dancers: [Dancer], entry: PieceEntry) -> (Piece, Plan) {
+  listings = OldModule.list_parts(dancers, entry)
+  if listings.size != entry.parts.size { fail BadListing.wrong_count }
+
+  names = Set<Text>.of(dancers.map(dancer => dancer.name))
+  parts = List.filled_by(listings.size, at => listed_part(entry.parts[at], listings[at], names))
+  piece = Piece(entry.name, parts)
+  lessons = List.filled_by(listings.size, at => {
+    listings[at].understudy.map(dancer => old_lesson(piece, piece.parts[at], dancer))
+  })
+
+  (piece, Plan { lessons })
+}
+
+fn listed_part(entry: PartEntry, listing: Listing, dancers: Set<Text>) -> Part {
+  var able = Map<Text, Price>()
+  for dancer, hours in listing.able {
+    if not dancers.has(dancer) { fail BadListing.stranger(dancer) }
+    able[dancer] = Price.of(hours) else fail BadListing.bad_price(dancer, entry.name)
+  }
+
+  Part { name: entry.name, dancer: entry.dancer, able }
+}
+
+fn old_lesson(piece: Piece, part: Part, dancer: Str) -> Lesson {
+  if piece.part_of(dancer) is none and part.able.get(dancer) is some(hours) {
+    return Lesson { dancer, hours }
+  }
+
+  fail BadListing.bad_understudy(dancer, part.name)
+}
