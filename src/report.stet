@@ -1,0 +1,62 @@
+// Sets the old and the new plans side by side, and tries every absence against both.
+import unicode
+import ./casting { Lesson, Piece }
+import ./planner { Proposal }
+import ./recasting { Moves, recast }
+
+pub fn render(proposals: [Proposal]) -> Text { proposals.map(piece_section).join("\n") }
+
+fn piece_section(proposal: Proposal) -> Text {
+  "== {proposal.piece.name} ==\n{lesson_table(proposal)}\n{absence_table(proposal)}"
+}
+
+fn lesson_table(proposal: Proposal) -> Text {
+  var rows: List<List<Text>> = [["Part", "Dancer", "Old learner", "Hours", "New learner", "Hours"]]
+  for at, part in proposal.piece.parts {
+    var row: List<Text> = [part.name, part.dancer]
+    row += lesson_cells(proposal.old_plan.lessons[at])
+    row += lesson_cells(proposal.new_plan.lessons[at])
+    if proposal.new_plan.lessons[at] != proposal.core.lessons[at] { row.push("for new cover") }
+    rows.push(row)
+  }
+
+  unicode.format_table(rows, [:left, :left, :left, :right, :left, :right])
+}
+
+fn lesson_cells(lesson: Lesson?) -> List<Text> {
+  if lesson is some(given) { [given.dancer, given.hours.text()] } else { ["-", "-"] }
+}
+
+fn absence_table(proposal: Proposal) -> Text {
+  piece = proposal.piece
+  var rows: List<List<Text>> = [["Away", "Old plan", "New plan"]]
+  for absent, part in piece.parts {
+    before = recast(piece, proposal.old_plan, absent).map(moves => chain_text(piece, moves))
+    after = recast(piece, proposal.new_plan, absent).map(moves => chain_text(piece, moves))
+    rows.push([
+      part.dancer,
+      before else "NO COVER",
+      after else "NO COVER: {obstacle(piece, absent)}",
+    ])
+  }
+
+  unicode.format_table(rows, [])
+}
+
+fn chain_text(piece: Piece, moves: Moves) -> Text {
+  steps = moves.map((at, dancer) => {
+    verb = if piece.part_of(dancer) is none { "takes" } else { "moves to" }
+    "{dancer} {verb} {piece.parts[at].name}"
+  })
+
+  steps.join(", ")
+}
+
+// Says why no plan can cover an absence.
+fn obstacle(piece: Piece, absent: Size) -> Str {
+  if piece.parts[absent].able.size == 1 {
+    "nobody else is able"
+  } else {
+    "nobody able can be freed"
+  }
+}
