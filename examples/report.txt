@@ -21,3 +21,13 @@ Away  Old plan          New plan
 Esme  Bo takes Porter   Bo takes Porter
 Finn  Cleo takes Baker  Cleo takes Baker
 Dev   NO COVER          NO COVER: nobody else is able
+
+== All pieces ==
+                         Old plan  New plan
+Absences covered, of 7          5         6
+Hours for the old cover     29.00     17.00
+Hours for new cover             -      6.00
+Hours in all                29.00     23.00
+
+The old plan can't do without Amara, Dev.
+The new plan can't do without Dev.

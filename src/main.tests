@@ -27,6 +27,16 @@ test "a gap is explained when the able dancers are all needed where they are" {
   expect Stdout.out.contains("Amara  NO COVER          NO COVER: nobody able can be freed\n")
 }
 
+test "the report says when every absence is covered" {
+  expect run_on(example.replace(`, "needs": ["signing"]`, "")) == 0
+  expect Stdout.out.ends_with("without Amara.\nThe new plan covers any one dancer's absence.\n")
+}
+
+test "an empty company has nothing to cover" {
+  expect run_on(`{"dancers": [], "pieces": []}`) == 0
+  expect Stdout.out.contains("Absences covered, of 0")
+}
+
 test "a usual cast that gives someone two parts is refused" {
   expect refusal(`"dancer": "Finn"`, `"dancer": "Dev"`)
     == "understudies: in: Night Shift: Dev is cast in two parts"

@@ -1,10 +1,12 @@
 // Sets the old and the new plans side by side, and tries every absence against both.
 import unicode
-import ./casting { Lesson, Piece }
+import ./casting { Hours, Lesson, Piece, Plan }
 import ./planner { Proposal }
 import ./recasting { Moves, recast }
 
-pub fn render(proposals: [Proposal]) -> Text { proposals.map(piece_section).join("\n") }
+pub fn render(proposals: [Proposal]) -> Text {
+  (proposals.map(piece_section) + [totals_section(proposals)]).join("\n")
+}
 
 fn piece_section(proposal: Proposal) -> Text {
   "== {proposal.piece.name} ==\n{lesson_table(proposal)}\n{absence_table(proposal)}"
@@ -59,4 +61,51 @@ fn obstacle(piece: Piece, absent: Size) -> Str {
   } else {
     "nobody able can be freed"
   }
+}
+
+// One side's results over all the pieces.
+data Totals { hours: Hours = 0, covered: Int = 0, uncovered_dancers: Set<Text> = Set() }
+
+fn Totals.add(edit self, piece: Piece, plan: Plan) {
+  proved require plan.fits(piece)
+
+  @hours += plan.hours()
+  for absent, part in piece.parts {
+    if recast(piece, plan, absent) is none {
+      @uncovered_dancers.add(part.dancer)
+    } else {
+      @covered += 1
+    }
+  }
+}
+
+fn Totals.verdict(self) -> Text {
+  if @uncovered_dancers.is_empty() { return "covers any one dancer's absence" }
+  "can't do without {@uncovered_dancers.keys().join(", ")}"
+}
+
+fn totals_section(proposals: [Proposal]) -> Text {
+  var before = Totals {}, after = Totals {}
+  for proposal in proposals {
+    before.add(proposal.piece, proposal.old_plan)
+    after.add(proposal.piece, proposal.new_plan)
+  }
+
+  absences = proposals.sum(proposal => proposal.piece.parts.size)
+  core_hours = proposals.sum(proposal => proposal.core.hours())
+  rows: List<List<Text>> = [
+    ["", "Old plan", "New plan"],
+    ["Absences covered, of {absences}", "{before.covered}", "{after.covered}"],
+    ["Hours for the old cover", "{before.hours}", "{core_hours}"],
+    ["Hours for new cover", "-", "{after.hours - core_hours}"],
+    ["Hours in all", "{before.hours}", "{after.hours}"],
+  ]
+
+  """
+    == All pieces ==
+    {unicode.format_table(rows, [:left, :right, :right])}
+    The old plan {before.verdict()}.
+    The new plan {after.verdict()}.
+
+    """
 }
