@@ -1,11 +1,18 @@
 #!/usr/bin/env python3
-"""Runs the built program on generated companies, and checks the rules against what it prints."""
+"""Runs the built program on generated companies, and checks the rules against what it prints.
+
+The only thing taken from the report is who the new learners are. The prices, the old plan and all
+that follows from them are worked out again from the company, by the rules in README.md. This mustn't
+import the program's Python, or a slip there would be in both.
+"""
 import json
+import math
 import os
 import random
 import re
 import subprocess
-from decimal import Decimal
+from collections import Counter
+from fractions import Fraction
 
 SKILLS = ["lifts", "tilts", "signing", "floor", "speech"]
 
@@ -42,70 +49,161 @@ def is_able(dancer, part):
     return part["only"] in (None, dancer["mode"]) and all(s in dancer["skills"] for s in part["needs"])
 
 
+def price(dancer, part, usual_dancer):
+    """Returns the hours to learn a part, in hundredths."""
+    if dancer["name"] in part["known_by"]:
+        return 0
+    hours = Fraction(str(part["minutes"])) * Fraction(str(dancer["hours_per_minute"]))
+    if dancer["mode"] != usual_dancer["mode"]:
+        hours += hours / 2
+    return 25 * math.ceil(4 * hours)
+
+
+def hours_text(hundredths):
+    return f"{hundredths // 100}.{hundredths % 100:02}"
+
+
 def rows_of(table):
-    lines = [line for line in table.splitlines() if not line.startswith("==")]
-    return [re.split(r"  +", line) for line in lines[1:]]
+    return [re.split(r"  +", line) for line in table.splitlines()]
 
 
-def replay(chain, absent, dancers, parts, learners):
-    """Acts out a printed recasting, and returns the parts that changed hands."""
-    if chain.startswith("NO COVER"):
-        return set()
-    moves = {part: name for name, part in re.findall(r"(\w+) (?:takes|moves to) (\w+)", chain)}
-    for part, name in moves.items():
-        assert is_able(dancers[name], parts[part]) and learners[part] == name, chain
-    cast = {moves.get(name, part["dancer"]) for name, part in parts.items()}
-    assert len(cast) == len(parts) and absent not in cast, chain
-    return set(moves)
+class Piece:
+    """A piece of the company file. A plan for it maps each part that's learned to its learner."""
+
+    def __init__(self, dancers, entry):
+        self.name, self.dancers = entry["name"], dancers
+        self.parts = {part["name"]: part for part in entry["parts"]}
+        self.cast = {part["name"]: part["dancer"] for part in entry["parts"]}
+        self.part_of = {dancer: part for part, dancer in self.cast.items()}
+
+    def able(self, part):
+        return [name for name, dancer in self.dancers.items() if is_able(dancer, self.parts[part])]
+
+    def price(self, part, name):
+        assert is_able(self.dancers[name], self.parts[part]), (self.name, part, name)
+        return price(self.dancers[name], self.parts[part], self.dancers[self.cast[part]])
+
+    def hours(self, plan):
+        return sum(self.price(part, name) for part, name in plan.items())
+
+    def old_plan(self):
+        plan = {}
+        for part in self.parts:
+            if spares := [name for name in self.able(part) if name not in self.part_of]:
+                plan[part] = min(spares, key=lambda name: self.price(part, name))
+        return plan
+
+    def chain(self, plan, vacant):
+        """Returns the moves that refill a part, and none at all if the plan can't."""
+        absent, moves = self.cast[vacant], {}
+        while vacant in plan and vacant not in moves:
+            moves[vacant] = plan[vacant]
+            vacant = self.part_of.get(plan[vacant])
+        on_stage = set((self.cast | moves).values())
+        return moves if len(on_stage) == len(self.parts) and absent not in on_stage else {}
+
+    def chain_text(self, moves):
+        return ", ".join(
+            f"{name} {'moves to' if name in self.part_of else 'takes'} {part}"
+            for part, name in moves.items()
+        )
+
+    def lesson_cells(self, plan, part):
+        return [plan[part], hours_text(self.price(part, plan[part]))] if part in plan else ["-", "-"]
 
 
-def audit_piece(dancers, piece, lessons, absences):
-    """Returns the absences that each plan covers, and the old, the core and the new hours."""
-    parts = {part["name"]: part for part in piece["parts"]}
-    assert [row[0] for row in absences] == [part["dancer"] for part in piece["parts"]]
-    old_learners, new_learners = ({row[0]: row[column] for row in lessons} for column in (2, 4))
+def expect_table(table, expected):
+    for row, expected_row in zip(rows_of(table), expected, strict=True):
+        assert row == expected_row, f"printed {row}, expected {expected_row}"
 
-    core, stuck, old_count = set(), set(), 0
-    for absent, old_chain, new_chain in absences:
-        used = replay(new_chain, absent, dancers, parts, new_learners)
-        if not used:
-            stuck.add(absent)
-        if replay(old_chain, absent, dancers, parts, old_learners):
-            assert used, f"{piece['name']} lost its cover for {absent}"
-            core |= used
-            old_count += 1
 
-    # A gap can't be helped if the uncovered dancers are the only ones who can do their parts.
-    for part in piece["parts"]:
-        if part["dancer"] in stuck:
-            assert all(name in stuck for name in dancers if is_able(dancers[name], part)), part
+def audit_piece(piece, lesson_table, absence_table):
+    """Returns the piece's totals, and the dancers whom the old and the new plans can't do without."""
+    old_plan = piece.old_plan()
+    new_plan = {row[0]: row[4] for row in rows_of(lesson_table)[2:] if row[4] != "-"}
+    old_chains = {part: piece.chain(old_plan, part) for part in piece.parts}
+    new_chains = {part: piece.chain(new_plan, part) for part in piece.parts}
+    old_gaps = [piece.cast[part] for part in piece.parts if not old_chains[part]]
+    new_gaps = [piece.cast[part] for part in piece.parts if not new_chains[part]]
+    core = {moved: name for part in old_plan for moved, name in new_chains[part].items()}
 
-    old_hours, new_hours = (sum(Decimal(r[c]) for r in lessons if r[c] != "-") for c in (3, 5))
-    core_hours = sum(Decimal(row[5]) for row in lessons if row[0] in core)
-    assert core_hours <= old_hours, piece["name"]
-    return old_count, len(parts) - len(stuck), old_hours, core_hours, new_hours
+    assert set(new_gaps) <= set(old_gaps), f"{piece.name} lost cover"
+    assert piece.hours(core) <= piece.hours(old_plan), f"{piece.name}'s old cover got dearer"
+
+    lessons = [[f"== {piece.name} =="], ["Part", "Dancer", "Old learner", "Hours", "New learner", "Hours"]]
+    absences = [["Away", "Old plan", "New plan"]]
+    for part, dancer in piece.cast.items():
+        row = [part, dancer, *piece.lesson_cells(old_plan, part), *piece.lesson_cells(new_plan, part)]
+        if part in new_plan and part not in core:
+            assert new_chains[part] and not old_chains[part], f"{piece.name}: {part} adds no cover"
+            row.append("for new cover")
+        lessons.append(row)
+
+        after = piece.chain_text(new_chains[part])
+        if not after:
+            # A gap can't be helped if the uncovered dancers are the only ones who can do their parts.
+            able = piece.able(part)
+            assert set(able) <= set(new_gaps), f"{piece.name}: {part} could be covered"
+            after = "NO COVER: nobody " + ("else is able" if able == [dancer] else "able can be freed")
+        absences.append([dancer, piece.chain_text(old_chains[part]) or "NO COVER", after])
+
+    expect_table(lesson_table, lessons)
+    expect_table(absence_table, absences)
+    totals = Counter(
+        absences=len(piece.parts),
+        old=piece.hours(old_plan),
+        core=piece.hours(core),
+        new=piece.hours(new_plan),
+    )
+    return totals, old_gaps, new_gaps
+
+
+def verdict(plan_name, gaps):
+    if not gaps:
+        return f"The {plan_name} plan covers any one dancer's absence.\n"
+    return f"The {plan_name} plan can't do without {', '.join(dict.fromkeys(gaps))}.\n"
 
 
 def audit(company):
+    """Checks every line of a company's report, and returns the report."""
     with open("company.json", "w") as file:
         json.dump(company, file)
-    tables = subprocess.check_output([os.environ["PROGRAM"], "company.json"], text=True).split("\n\n")
-    dancers = {dancer["name"]: dancer for dancer in company["dancers"]}
-    results = [
-        audit_piece(dancers, piece, rows_of(tables[2 * at]), rows_of(tables[2 * at + 1]))
-        for at, piece in enumerate(company["pieces"])
-    ]
+    report = subprocess.check_output([os.environ["PROGRAM"], "company.json"], text=True)
+    *tables, totals_table, verdicts = report.split("\n\n")
 
-    old_count, new_count, old_hours, core_hours, new_hours = map(sum, zip(*results))
-    assert [row[1:] for row in rows_of(tables[-2])] == [
-        [str(old_count), str(new_count)],
-        [f"{old_hours:.2f}", f"{core_hours:.2f}"],
-        ["-", f"{new_hours - core_hours:.2f}"],
-        [f"{old_hours:.2f}", f"{new_hours:.2f}"],
-    ], tables[-2]
+    dancers = {dancer["name"]: dancer for dancer in company["dancers"]}
+    totals, old_gaps, new_gaps = Counter(), [], []
+    for entry, lessons, absences in zip(company["pieces"], tables[::2], tables[1::2], strict=True):
+        piece_totals, old, new = audit_piece(Piece(dancers, entry), lessons, absences)
+        totals += piece_totals
+        old_gaps += old
+        new_gaps += new
+
+    count = totals["absences"]
+    expect_table(totals_table, [
+        ["== All pieces =="],
+        ["", "Old plan", "New plan"],
+        [f"Absences covered, of {count}", str(count - len(old_gaps)), str(count - len(new_gaps))],
+        ["Hours for the old cover", hours_text(totals["old"]), hours_text(totals["core"])],
+        ["Hours for new cover", "-", hours_text(totals["new"] - totals["core"])],
+        ["Hours in all", hours_text(totals["old"]), hours_text(totals["new"])],
+    ])
+    assert verdicts == verdict("old", old_gaps) + verdict("new", new_gaps), verdicts
+    return report
 
 
 rng = random.Random(1)
-for _ in range(10):
-    audit(generate(rng, 12, [rng.randint(6, 12) for _ in range(100)]))
+reports = [audit(generate(rng, 12, [rng.randint(6, 12) for _ in range(100)])) for _ in range(10)]
 audit(generate(rng, 1000, [998]))  # far larger than any real company
+
+# With a hundred pieces, neither plan can do without anyone. Only a small company tells them apart.
+reports += [audit(generate(rng, 12, [size, size])) for size in range(1, 11)]
+
+for phrase in [
+    "moves to",
+    "  for new cover",
+    "nobody else is able",
+    "nobody able can be freed",
+    *(f"The {plan} plan {verb}" for plan in ("old", "new") for verb in ("covers", "can't")),
+]:
+    assert any(phrase in report for report in reports), f"no report had {phrase!r} to check"
