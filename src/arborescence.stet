@@ -1,8 +1,6 @@
 // Finds a minimum arborescence: the cheapest set of directed edges that leads from a root to every
 // node that it can reach. This is the Chu-Liu/Edmonds algorithm, in O(nodes² + edges) time.
-import graph { Graph }
-
-pub data Edge { from: Size, to: Size, cost: Size }
+import ./reach { Edge }
 
 // A node, or a cycle of earlier groups that has been merged. A node's group has the node's number.
 type Group {
@@ -36,10 +34,7 @@ pub fn cheapest(node_count: Size, root: Size, edges: [Edge]) -> List<Size?> {
 }
 
 fn Forest.new(node_count: Size, root: Size, edges: [Edge]) -> Forest {
-  links = Graph.from_edges(node_count, edges.map(edge => (Int(edge.from), Int(edge.to))))
-    else panic("an edge names a node that doesn't exist")
-  is_reached = links.reached([root])  // allow(slow-guard): the list has one item
-
+  is_reached = reach.reached(node_count, root, edges)
   var groups = List.filled(node_count, Group {})
   for at, edge in edges {
     if is_reached[edge.from] and edge.to != root and edge.to != edge.from {

@@ -3,8 +3,9 @@
 // Take each part as a node, and the spare dancers together as a root. A lesson is an edge from
 // where the learner stands to the part that they learn. An absence is then covered just when the
 // root reaches its part, so the cheapest plan is a minimum arborescence.
-import ./arborescence { Edge }
+import ./arborescence
 import ./casting { Lesson, Piece, Plan }
+import ./reach { Edge }
 import ./recasting { is_covered, recast }
 
 // A new plan for a piece, beside the one that it replaces.
