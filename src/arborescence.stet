@@ -1,13 +1,18 @@
 // Finds a minimum arborescence: the cheapest set of directed edges that leads from a root to every
 // node that it can reach. This is the Chu-Liu/Edmonds algorithm, in O(nodes² + edges) time.
-import ./reach { Edge }
+import ./reach { Edge, is_graph }
+
+part proofs/forest
 
 // A node, or a cycle of earlier groups that has been merged. A node's group has the node's number.
 type Group {
   entrances: List<Entrance> = [],
   chosen: Size? = none,  // the position of its cheapest edge in
   parent: Size? = none,  // the group that it was merged into
+  nodes: ProofOnly<SpecSet<Int>>,
 }
+
+fn Group.new(node: Size) -> Group { Group { nodes: proof_only(SpecSet<Int>().with_key(node)) } }
 
 // An edge into a group, with what it costs beyond the chosen edges that it would displace.
 data Entrance { edge: Size, extra_cost: Int }
@@ -21,12 +26,30 @@ type Forest {
 // Returns, for each node, the position in `edges` of the edge that leads to it. That's none for the
 // root, and for a node that the root can't reach.
 pub fn cheapest(node_count: Size, root: Size, edges: [Edge]) -> List<Size?> {
-  require root < node_count
+  require is_graph(node_count, root, edges)
+  claim result.size == node_count
+  claim never panics
+  claim terminates
 
   var forest = Forest(node_count, root, edges), group: Size = 0
+  spec var depths = Depths { of: range_list(0, node_count).map(_ => 0) }
   while group < forest.groups.size {
+    invariant forest.edges == edges and forest.outermost.size == node_count
+    invariant forest.is_valid() and forest.has_chosen_only_before(group)
+    invariant forest.descends(depths, -1)
+    decreases (forest.outer_count(), forest.groups.size - group)
+
     forest.choose_entrance(group)
-    if forest.cycle_through(group) is some(cycle) { forest.merge(cycle) }
+    if forest.cycle_through(group, proof_only(depths)) is some(cycle) {
+      spec before = forest
+      forest.merge(cycle)
+      proof merging_keeps_valid(before, forest, cycle)
+      proof merging_keeps_depths(before, forest, cycle, depths)
+      spec depths = Depths { of: depths.of + [0] }
+    } else {
+      spec depths = forest.deepened(depths, group)
+    }
+
     group += 1
   }
 
@@ -34,9 +57,20 @@ pub fn cheapest(node_count: Size, root: Size, edges: [Edge]) -> List<Size?> {
 }
 
 fn Forest.new(node_count: Size, root: Size, edges: [Edge]) -> Forest {
+  proved require is_graph(node_count, root, edges)
+  claim result.edges == edges and result.outermost.size == result.groups.size == node_count
+  claim result.is_valid() and result.has_chosen_only_before(0)
+
   is_reached = reach.reached(node_count, root, edges)
-  var groups = List.filled(node_count, Group {})
+  var groups = List.filled_by(node_count, node => Group(node))
   for at, edge in edges {
+    invariant groups.size == node_count and every node, group in groups {
+      group.chosen is none
+        and group.parent is none
+        and group.has_valid_edges(edges)
+        and every other: Int { group.nodes.has(other) == (other == node) }
+    }
+
     if is_reached[edge.from] and edge.to != root and edge.to != edge.from {
       groups[edge.to].entrances.push(Entrance { edge: at, extra_cost: edge.cost })
     }
@@ -46,6 +80,10 @@ fn Forest.new(node_count: Size, root: Size, edges: [Edge]) -> Forest {
 }
 
 fn Forest.choose_entrance(edit self, at: Size) {
+  proved require @is_valid(), at < @groups.size, @has_chosen_only_before(at)
+  claim @is_after_choice(old self, at)
+  claim @is_valid()
+
   edit group = @groups[at]
   best = group.entrances.min_by(entrance => entrance.extra_cost) else return
   group.chosen = best.edge
@@ -54,9 +92,24 @@ fn Forest.choose_entrance(edit self, at: Size) {
 
 // Follows the chosen edges backward. Any earlier cycle has been merged, so this can't get caught in
 // one that `start` isn't on.
-fn Forest.cycle_through(self, start: Size) -> List<Size>? {
+fn Forest.cycle_through(self, start: Size, depths: ProofOnly<Depths>) -> List<Size>? {
+  proved require @is_valid(), @is_outer(start), @descends(depths, start)
+  claim if result is some(cycle) { @is_outer_cycle(cycle) and cycle[0] == start }
+  claim if result is none { @descends(@deepened(depths, start), -1) }
+  claim never panics
+  claim terminates
+
   var cycle = List<Size>(), group = start
   loop {
+    invariant @is_outer(group) and (group == start) == cycle.is_empty()
+    invariant every member in cycle { @is_outer(member) }
+    invariant every at in 0..cycle.size { @behind(cycle[at]) == (cycle.get(at + 1) else group) }
+    invariant cycle.is_empty()
+      or (cycle[0] == start
+        and @behind(start) is some(next)
+        and @leads_to(depths, next, start) == @leads_to(depths, group, start))
+    decreases (if cycle.is_empty() { 1 } else { 0 }, depths.of[group])
+
     cycle.push(group)
     group = @outermost[@edges[try @groups[group].chosen].from]
     if group == start { return cycle }
@@ -64,29 +117,70 @@ fn Forest.cycle_through(self, start: Size) -> List<Size>? {
 }
 
 fn Forest.merge(edit self, cycle: [Size]) {
+  proved require @is_valid(), @is_outer_cycle(cycle)
+  claim @is_after_merge(old self, cycle)
+  claim @outer_count() < old @outer_count()
+  claim never panics
+
+  entrances = @cheapest_entrances(cycle)
   merged = @groups.size
-  for member in cycle { @groups[member].parent = merged }
+  for done, member in cycle {
+    invariant @groups.size == merged and @has_merged(old self, cycle[..done])
+    invariant @outer_count() <= old @outer_count() - min(done, 2)
+
+    edit group = @groups[member]
+    group.parent = merged
+    group.entrances = []
+  }
+
   for edit group in @outermost {
     if @groups[group].parent == merged { group = merged }
   }
 
-  // Keeping only the cheapest entrance from each outside node is what bounds the running time.
+  spec nodes =
+    SpecSet.of(range_list(0, @outermost.size)).filter(node => @outermost.get(node) == merged)
+  @groups.push(Group { entrances, nodes: proof_only(nodes) })
+}
+
+// Keeping only the cheapest entrance from each outside node is what bounds the running time.
+fn Forest.cheapest_entrances(self, cycle: [Size]) -> List<Entrance> {
+  proved require @is_valid(), @is_outer_cycle(cycle)
+  claim every entrance in result { @enters_cycle(entrance, cycle) }
+  claim never panics
+
+  var is_member = List.filled(@groups.size, false)
+  for member in cycle { is_member[member] = true }
+  prove every at in 0..@groups.size { is_member[at] == cycle.has(at) }
+
   var by_source = Map<Size, Entrance>()
   for member in cycle {
-    for entrance in replace(edit @groups[member].entrances, []) {
+    invariant every source, best in by_source {
+      @enters_cycle(best, cycle) and @source_of(best) == source
+    }
+
+    for entrance in @groups[member].entrances {
+      invariant every source, best in by_source {
+        @enters_cycle(best, cycle) and @source_of(best) == source
+      }
+
       source = @edges[entrance.edge].from
-      if @outermost[source] == merged { continue }
+      if is_member[@outermost[source]] { continue }
       edit best = by_source.get_or_insert(source, entrance)
       if entrance.extra_cost < best.extra_cost { best = entrance }
     }
   }
 
-  @groups.push(Group { entrances: by_source.values() })
+  by_source.values()
 }
 
 // Works from the outermost groups inward. An edge that's kept displaces the choice of each smaller
 // group that it enters, which opens every cycle at one place.
 fn Forest.expand(self) -> List<Size?> {
+  proved require @is_valid()
+  claim result.size == @outermost.size
+  claim never panics
+  claim terminates
+
   var kept: List<Size?> = List.filled(@outermost.size, none)
   var is_displaced = List.filled(@groups.size, false)
   for at, group in reverse @groups {
@@ -95,6 +189,9 @@ fn Forest.expand(self) -> List<Size?> {
     var inner = @edges[edge].to
     kept[inner] = edge
     while inner != at {
+      invariant inner <= at and @groups[inner].nodes.has(@edges[edge].to)
+      decreases at - inner
+
       is_displaced[inner] = true
       inner = @groups[inner].parent else panic("a group's edge ends at a node inside it")
     }
