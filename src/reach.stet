@@ -14,12 +14,21 @@ pub fn is_graph(node_count: Int, root: Int, edges: [Edge]) -> Bool {
     and edges.all(edge => edge.from < node_count and edge.to < node_count)
 }
 
+pub spec fn all_nodes(count: Int) -> SpecSet<Int> {
+  opaque
+
+  claim every node: Int { result.has(node) == (0 <= node < count) }
+
+  if count <= 0 { SpecSet<Int>() } else { all_nodes(count - 1).with_key(count - 1) }
+}
+
 pub spec fn Edge.enters(self, nodes: SpecSet<Int>) -> Bool {
   nodes.has(@to) and not nodes.has(@from)
 }
 
 // There's a path from the root to `node`. That is, no set of nodes cuts it off from the root.
 pub spec fn is_reachable(edges: [Edge], root: Int, node: Int) -> Bool {
+  opaque
   every nodes: SpecSet<Int> {
     if nodes.has(node) and not nodes.has(root) {
       any edge in edges { edge.enters(nodes) }
@@ -27,21 +36,11 @@ pub spec fn is_reachable(edges: [Edge], root: Int, node: Int) -> Bool {
   }
 }
 
-pub spec fn marks_reachable(is_reached: [Bool], edges: [Edge], root: Int) -> Bool {
-  is_graph(is_reached.size, root, edges)
-    and is_reached[root]
-    and (every edge in edges {
-      if is_reached[edge.from] { is_reached[edge.to] }
-    })
-    and every node in 0..is_reached.size {
-      if is_reached[node] { is_reachable(edges, root, node) }
-    }
-}
-
 // Says for each node whether there's a path to it from the root.
 pub fn reached(node_count: Size, root: Size, edges: [Edge]) -> List<Bool> {
   require is_graph(node_count, root, edges)
-  claim result.size == node_count and marks_reachable(result, edges, root)
+  claim result.size == node_count
+  claim every node, is_reached in result { is_reached == is_reachable(edges, root, node) }
   claim never panics
   claim terminates
 
@@ -52,5 +51,6 @@ pub fn reached(node_count: Size, root: Size, edges: [Edge]) -> List<Bool> {
   // allow(slow-guard): the list has one item
   order = links.mark_reached(edit is_reached, [root], (_, _) => true)
   proof search_order_is_reachable(edges, root, order)
+  proof unmarked_is_cut_off(edges, root, is_reached)
   is_reached
 }

@@ -71,6 +71,20 @@ spec fn Forest.is_outer_cycle(self, cycle: [Size]) -> Bool {
   }
 }
 
+spec fn Group.has_chosen_from(self, before: [Entrance]) -> Bool {
+  @entrances.size == before.size
+    and if before.is_empty() {
+      @chosen is none
+    } else {
+      any best in before {
+        @chosen == best.edge and every at, entrance in @entrances {
+          entrance.edge == before[at].edge
+            and entrance.extra_cost == before[at].extra_cost - best.extra_cost
+        }
+      }
+    }
+}
+
 spec fn Forest.is_after_choice(self, before: Forest, chooser: Size) -> Bool {
   @edges == before.edges
     and @outermost == before.outermost
@@ -78,7 +92,10 @@ spec fn Forest.is_after_choice(self, before: Forest, chooser: Size) -> Bool {
     and every at, group in @groups {
       was = before.groups[at]
       if at == chooser {
-        identical(group.nodes, was.nodes) and group.parent == was.parent
+        identical(group.nodes, was.nodes)
+          and group.parent == was.parent
+          and group.members == was.members
+          and group.has_chosen_from(was.entrances)
       } else {
         identical(group, was)
       }
@@ -90,6 +107,7 @@ spec fn Forest.has_merged(self, before: Forest, members: [Size]) -> Bool {
     group = @groups[at]
     if members.has(at) {
       identical(group.nodes, was.nodes)
+        and group.members == was.members
         and group.entrances.is_empty()
         and group.chosen == was.chosen
         and group.parent == before.groups.size
@@ -109,6 +127,8 @@ spec fn Forest.is_after_merge(self, before: Forest, cycle: [Size]) -> Bool {
     })
     and @has_merged(before, cycle)
     and (every entrance in @groups[merged].entrances { before.enters_cycle(entrance, cycle) })
+    and before.has_cheapest(@groups[merged].entrances, cycle)
+    and @groups[merged].members == cycle
     and @groups[merged].chosen is none
     and @groups[merged].parent is none
     and every node: Int {
@@ -127,6 +147,30 @@ spec fn Forest.is_outside(self, cycle: [Size], node: Size) -> Bool {
 spec fn Forest.enters_cycle(self, entrance: Entrance, cycle: [Size]) -> Bool {
   @is_outside(cycle, @source_of(entrance)) and any member in cycle {
     member < @groups.size and @groups[member].entrances.has(entrance)
+  }
+}
+
+// Each way into the cycle has one among `kept` that's from the same node, and costs no more.
+spec fn Forest.has_cheapest(self, kept: [Entrance], cycle: [Size]) -> Bool {
+  every member in cycle {
+    member < @groups.size and every entrance in @groups[member].entrances {
+      if @is_outside(cycle, @source_of(entrance)) {
+        any best in kept {
+          @source_of(best) == @source_of(entrance) and best.extra_cost <= entrance.extra_cost
+        }
+      }
+    }
+  }
+}
+
+spec fn Forest.is_matched(
+  self,
+  by_source: Map<Size, Entrance>,
+  cycle: [Size],
+  entrance: Entrance,
+) -> Bool {
+  if @is_outside(cycle, @source_of(entrance)) {
+    by_source.get(@source_of(entrance)) is some(best) and best.extra_cost <= entrance.extra_cost
   }
 }
 
