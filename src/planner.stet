@@ -6,7 +6,9 @@
 import ./arborescence
 import ./casting { Lesson, Piece, Plan }
 import ./reach { Edge }
-import ./recasting { is_covered, recast }
+import ./recasting { could_be_covered, is_covered, recast }
+
+part proofs/cover
 
 // A new plan for a piece, beside the one that it replaces.
 pub type Proposal {
@@ -22,9 +24,18 @@ pub type Proposal {
   claim covers_as_much(@piece, @new_plan, @old_plan)
   claim covers_as_much(@piece, @core, @old_plan) and @core.hours() <= @old_plan.hours()
 
+  // An absence is left uncovered only if no amount of rehearsal could cover it.
+  claim covers_all_it_could(@piece, @new_plan)
+
 spec fn covers_as_much(piece: Piece, plan: Plan, other: Plan) -> Bool {
   every absent in 0..piece.parts.size {
     if is_covered(piece, other, absent) { is_covered(piece, plan, absent) }
+  }
+}
+
+spec fn covers_all_it_could(piece: Piece, plan: Plan) -> Bool {
+  every absent in 0..piece.parts.size {
+    if could_be_covered(piece, absent) { is_covered(piece, plan, absent) }
   }
 }
 
@@ -43,7 +54,9 @@ pub fn propose(piece: Piece, old_plan: Plan) -> Proposal {
 // Returns none if the new plan would lose any of the old one's cover, or take longer over it.
 fn Proposal.checked(piece: Piece, old_plan: Plan, new_plan: Plan) -> Proposal? {
   require old_plan.fits(piece), new_plan.fits(piece)
+  proved require is_complete(piece, new_plan)
 
+  proof complete_plan_covers_all(piece, new_plan)
   old_absences = covered_absences(piece, old_plan)
   core = lessons_for(piece, new_plan, old_absences)
   if old_absences.any(absent => recast(piece, core, absent) is none) { return none }
@@ -83,31 +96,98 @@ fn lessons_for(piece: Piece, plan: Plan, absences: Set<Size>) -> Plan {
 // The old plan is one of the choices in that first round, so the round can't cost more.
 fn old_absences_first(piece: Piece, old_plan: Plan) -> Plan {
   proved require old_plan.fits(piece)
+  claim is_complete(piece, result)
 
   old_absences = covered_absences(piece, old_plan)
   first = cheapest_plan(piece, (at, _) => old_absences.has(at))
-  cheapest_plan(piece, (at, lesson) => first.lessons[at] is none or first.lessons[at] == lesson)
+  plan = cheapest_plan(
+    piece,
+    (at, lesson) => first.lessons.get(at) is not some(some(given)) or given == lesson,
+  )
+  proof first_round_is_kept(piece, first, plan)
+  plan
 }
 
 // Covers all that the allowed lessons can, in the fewest hours.
 fn cheapest_plan(piece: Piece, is_allowed: fn(Size, Lesson) -> Bool) -> Plan {
-  spares = piece.parts.size
-  node_count = spares + 1
-  var edges = List<Edge>(), lessons = List<Lesson>()
-  for to, part in piece.parts {
-    for dancer, hours in part.able {
-      lesson = Lesson { dancer, hours }
-      if not is_allowed(to, lesson) { continue }
-      from = piece.part_of(dancer) else spares
-
-      // Spare dancers win ties. Hours are scaled so that all the tie-breaks together can't outweigh
-      // the smallest difference in them.
-      tie_break = if from == spares { 0 } else { 1 }
-      edges.push(Edge { from, to, cost: hours.units * node_count + tie_break })
-      lessons.push(lesson)
+  claim result.fits(piece) and has_no_idle_lesson(piece, result)
+  claim every at, lesson in result.lessons { lesson is not some(given) or is_allowed(at, given) }
+  claim every at, part in piece.parts {
+    every dancer, hours in part.able {
+      if result.lessons[at] is none and is_allowed(at, Lesson { dancer, hours }) {
+        is_tied_down(piece, result, dancer)
+      }
     }
   }
 
-  kept = arborescence.cheapest(node_count, spares, edges)
-  Plan { lessons: kept[..spares].map(edge => lessons[try edge]) }
+  spares = piece.parts.size
+  choices = Choices(piece, is_allowed)
+  kept = arborescence.cheapest(spares + 1, spares, choices.edges)
+  plan = Plan { lessons: kept[..spares].map(edge => choices.lessons[try edge]) }
+  proof spanning_edges_cover(piece, choices, kept, plan)
+  plan
+}
+
+// The lessons that a plan may have, each at the same position as its edge.
+data Choices { edges: List<Edge>, lessons: List<Lesson> }
+
+fn Choices.new(piece: Piece, is_allowed: fn(Size, Lesson) -> Bool) -> Choices {
+  claim result.are_listed(piece)
+  claim every at, edge in result.edges { is_allowed(edge.to, result.lessons[at]) }
+  claim every to, part in piece.parts {
+    every dancer, hours in part.able {
+      if is_allowed(to, Lesson { dancer, hours }) { result.has(to, dancer) }
+    }
+  }
+
+  var choices = Choices { edges: [], lessons: [] }
+  for to, part in piece.parts {
+    invariant choices.are_listed(piece)
+    invariant every at, edge in choices.edges { is_allowed(edge.to, choices.lessons[at]) }
+    invariant every done in 0..to {
+      every dancer, hours in piece.parts[done].able {
+        if is_allowed(done, Lesson { dancer, hours }) { choices.has(done, dancer) }
+      }
+    }
+
+    for dancer, hours in part.able {
+      invariant choices.are_listed(piece)
+      invariant every at, edge in choices.edges { is_allowed(edge.to, choices.lessons[at]) }
+      invariant every done in 0..=to {
+        every other, price in piece.parts[done].able {
+          if (done < to or not _rest.has(other))
+              and is_allowed(done, Lesson { dancer: other, hours: price }) {
+            choices.has(done, other)
+          }
+        }
+      }
+
+      lesson = Lesson { dancer, hours }
+      if is_allowed(to, lesson) { choices.add(piece, to, lesson) }
+    }
+  }
+
+  choices
+}
+
+fn Choices.add(edit self, piece: Piece, to: Size, take lesson: Lesson) {
+  proved require @are_listed(piece),
+    to < piece.parts.size,
+    piece.parts[to].able.get(lesson.dancer) == lesson.hours
+  claim @are_listed(piece) and @lessons == old @lessons + [lesson]
+  claim (old @edges).is_prefix_of(@edges) and @edges[old @edges.size].to == to
+  claim @has(to, lesson.dancer) and every at: Size {
+    every dancer: Text {
+      if old @has(at, dancer) { @has(at, dancer) }
+    }
+  }
+
+  spares = piece.parts.size
+  from = piece.part_of(lesson.dancer) else spares
+
+  // Spare dancers win ties. Hours are scaled so that all the tie-breaks together can't outweigh
+  // the smallest difference in them.
+  tie_break = if from == spares { 0 } else { 1 }
+  @edges.push(Edge { from, to, cost: lesson.hours.units * (spares + 1) + tie_break })
+  @lessons.push(lesson)
 }

@@ -1,6 +1,8 @@
 // Tries one absence against a plan.
 import ./casting { Piece, Plan }
 
+part proofs/recasting
+
 // The parts that change hands, by position, each with its new dancer. They're in the order of the
 // chain, from the absent dancer's part to the one that a spare dancer fills.
 pub type Moves = Map<Size, Text>
@@ -20,6 +22,23 @@ pub spec fn can_go_on(piece: Piece, plan: Plan, absent: Int, cast: [Text]) -> Bo
 
 pub spec fn is_covered(piece: Piece, plan: Plan, absent: Int) -> Bool {
   any cast: List<Text> { can_go_on(piece, plan, absent, cast) }
+}
+
+// Like `can_go_on`, but as if everyone had learned every part that they're able to perform.
+pub spec fn is_able_cast(piece: Piece, absent: Int, cast: [Text]) -> Bool {
+  cast.size == piece.parts.size and 0 <= absent < cast.size and every at in 0..cast.size {
+    cast[at] != piece.parts[absent].dancer
+      and piece.parts[at].able.has(cast[at])
+      and every other in 0..cast.size { other == at or cast[other] != cast[at] }
+  }
+}
+
+pub spec fn could_be_covered(piece: Piece, absent: Int) -> Bool {
+  any cast: List<Text> { is_able_cast(piece, absent, cast) }
+}
+
+pub spec fn performs_one_of(piece: Piece, dancer: Text, parts: SpecSet<Int>) -> Bool {
+  piece.part_of(dancer) is some(at) and parts.has(at)
 }
 
 pub spec fn cast_after(piece: Piece, moves: Moves) -> [Text] {

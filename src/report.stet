@@ -2,7 +2,7 @@
 import unicode
 import ./casting { Hours, Lesson, Piece, Plan }
 import ./planner { Proposal }
-import ./recasting { Moves, recast }
+import ./recasting { Moves, could_be_covered, recast }
 
 pub fn render(proposals: [Proposal]) -> Text {
   (proposals.map(piece_section) + [totals_section(proposals)]).join("\n")
@@ -56,6 +56,10 @@ fn chain_text(piece: Piece, moves: Moves) -> Text {
 
 // Says why no plan can cover an absence.
 fn obstacle(piece: Piece, absent: Size) -> Str {
+  proved require absent < piece.parts.size, not could_be_covered(piece, absent)
+  claim (result == "nobody else is able")
+    == every dancer, _ in piece.parts[absent].able { dancer == piece.parts[absent].dancer }
+
   if piece.parts[absent].able.size == 1 {
     "nobody else is able"
   } else {
