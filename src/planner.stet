@@ -6,7 +6,7 @@
 import ./arborescence
 import ./casting { Lesson, Piece, Plan }
 import ./reach { Edge }
-import ./recasting { could_be_covered, is_covered, recast }
+import ./recasting { could_be_covered, is_covered, recast, relies_on }
 
 part proofs/cover
 
@@ -26,6 +26,26 @@ pub type Proposal {
 
   // An absence is left uncovered only if no amount of rehearsal could cover it.
   claim covers_all_it_could(@piece, @new_plan)
+
+  // Each lesson beyond the core covers an absence that the old plan missed, and the core misses
+  // too.
+  claim every at, lesson in @new_plan.lessons {
+    if lesson != @core.lessons[at] {
+      is_covered(@piece, @new_plan, at)
+        and not is_covered(@piece, @old_plan, at)
+        and not is_covered(@piece, @core, at)
+    }
+  }
+
+  // Nor is a lesson counted toward the old cover unless one of the old absences needs it.
+  claim every at, lesson in @core.lessons {
+    lesson is none or any absent in 0..@piece.parts.size {
+      is_covered(@piece, @old_plan, absent) and relies_on(@piece, @new_plan, absent, at)
+    }
+  }
+
+  // The company never rehearses longer just to cover what it covered before.
+  claim if covers_as_much(@piece, @old_plan, @new_plan) { @new_plan.hours() <= @old_plan.hours() }
 
 spec fn covers_as_much(piece: Piece, plan: Plan, other: Plan) -> Bool {
   every absent in 0..piece.parts.size {
@@ -61,6 +81,7 @@ fn Proposal.checked(piece: Piece, old_plan: Plan, new_plan: Plan) -> Proposal? {
   core = lessons_for(piece, new_plan, old_absences)
   if old_absences.any(absent => recast(piece, core, absent) is none) { return none }
   if core.hours() > old_plan.hours() { return none }
+  prove if covers_as_much(piece, old_plan, new_plan) { core.lessons == new_plan.lessons }
   Proposal { piece, old_plan, new_plan, core }
 }
 
@@ -81,9 +102,16 @@ fn lessons_for(piece: Piece, plan: Plan, absences: Set<Size>) -> Plan {
   proved require plan.fits(piece), every absent in absences { absent < piece.parts.size }
   claim result.lessons.size == plan.lessons.size
   claim every at, lesson in result.lessons { lesson is none or lesson == plan.lessons[at] }
+  claim every at, lesson in result.lessons {
+    lesson is none or any absent in absences { relies_on(piece, plan, absent, at) }
+  }
 
   var used = Set<Size>()
   for absent in absences {
+    invariant every at in used {
+      any other in absences { relies_on(piece, plan, other, at) }
+    }
+
     if recast(piece, plan, absent) is some(moves) { used.extend(moves.keys()) }
   }
 

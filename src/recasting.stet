@@ -41,6 +41,18 @@ pub spec fn performs_one_of(piece: Piece, dancer: Text, parts: SpecSet<Int>) -> 
   piece.part_of(dancer) is some(at) and parts.has(at)
 }
 
+// However this absence is covered, the learner of the part `at` has to take it over.
+pub spec fn relies_on(piece: Piece, plan: Plan, absent: Int, at: Int) -> Bool {
+  0 <= at < piece.parts.size and every cast: List<Text> {
+    if can_go_on(piece, plan, absent, cast) { cast[at] != piece.parts[at].dancer }
+  }
+}
+
+// Nobody moves who needn't.
+pub spec fn are_forced(piece: Piece, plan: Plan, absent: Int, moves: Moves) -> Bool {
+  every at, _ in moves { relies_on(piece, plan, absent, at) }
+}
+
 pub spec fn cast_after(piece: Piece, moves: Moves) -> [Text] {
   range_list(0, piece.parts.size).map(at => moves.get(at) else piece.parts[at].dancer)
 }
@@ -51,6 +63,7 @@ pub fn recast(piece: Piece, plan: Plan, absent: Size) -> Moves? {
   proved require plan.fits(piece), absent < piece.parts.size
   claim if result is some(moves) { can_go_on(piece, plan, absent, cast_after(piece, moves)) }
   claim (result is not none) == is_covered(piece, plan, absent)
+  claim if result is some(moves) { are_forced(piece, plan, absent, moves) }
   claim terminates
 
   var moves = Moves(), vacant = absent
@@ -61,6 +74,7 @@ pub fn recast(piece: Piece, plan: Plan, absent: Size) -> Moves? {
       if can_go_on(piece, plan, absent, cast) { follows_chain(piece, cast, moves, vacant) }
     }
 
+    invariant are_forced(piece, plan, absent, moves)
     decreases piece.parts.size - moves.size
 
     lesson = try plan.lessons[vacant]
