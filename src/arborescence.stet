@@ -2,7 +2,7 @@
 // node that it can reach. This is the Chu-Liu/Edmonds algorithm, in O(nodes² + edges) time.
 import ./reach { Edge, is_graph, is_reachable }
 
-part proofs/forest, proofs/spanning
+part proofs/forest, proofs/spanning, proofs/tolls
 
 // A node, or a cycle of earlier groups that has been merged. A node's group has the node's number.
 type Group {
@@ -48,11 +48,28 @@ pub spec fn picks_span(edges: [Edge], root: Int, picks: [Size?]) -> Bool {
   }
 }
 
+pub spec fn pick_cost(edges: [Edge], pick: Size?) -> Int {
+  if pick is some(at) and at < edges.size { edges[at].cost } else { 0 }
+}
+
+pub spec fn total_cost(edges: [Edge], picks: [Size?]) -> Int {
+  picks.sum(pick => pick_cost(edges, pick))
+}
+
+pub spec fn are_cheapest(edges: [Edge], root: Int, picks: [Size?]) -> Bool {
+  every others: List<Size?> {
+    if others.size == picks.size and picks_span(edges, root, others) {
+      total_cost(edges, picks) <= total_cost(edges, others)
+    }
+  }
+}
+
 // Returns, for each node, the position in `edges` of the edge that leads to it. That's none for the
 // root, and for a node that the root can't reach.
 pub fn cheapest(node_count: Size, root: Size, edges: [Edge]) -> List<Size?> {
   require is_graph(node_count, root, edges)
   claim result.size == node_count and are_picks(edges, result) and picks_span(edges, root, result)
+  claim are_cheapest(edges, root, result)
   claim every node, pick in result {
     pick is none or (node != root and is_reachable(edges, root, node))
   }
@@ -62,6 +79,7 @@ pub fn cheapest(node_count: Size, root: Size, edges: [Edge]) -> List<Size?> {
 
   var forest = Forest(node_count, root, edges), group: Size = 0
   spec var depths = Depths { of: range_list(0, node_count).map(_ => 0) }
+  spec var tolls: List<Toll> = []
   while group < forest.groups.size {
     invariant forest.edges == edges and forest.outermost.size == node_count
     invariant forest.is_valid() and forest.has_chosen_only_before(group)
@@ -69,11 +87,14 @@ pub fn cheapest(node_count: Size, root: Size, edges: [Edge]) -> List<Size?> {
     invariant forest.has_cycles()
       and forest.has_usable_edges(root)
       and forest.misses_no_source(root, group)
+    invariant tolls.size == group and forest.has_charged(root, tolls)
     decreases (forest.outer_count(), forest.groups.size - group)
 
     spec unchosen = forest
     forest.choose_entrance(group)
     proof choosing_keeps_edges(unchosen, forest, root, group)
+    proof choosing_adds_toll(unchosen, forest, root, tolls)
+    spec tolls = tolls + [toll_between(unchosen.groups[group], forest.groups[group])]
     if forest.cycle_through(group, proof_only(depths)) is some(cycle) {
       spec before = forest
       forest.merge(cycle)
@@ -81,6 +102,7 @@ pub fn cheapest(node_count: Size, root: Size, edges: [Edge]) -> List<Size?> {
       proof merging_keeps_depths(before, forest, cycle, depths)
       proof merging_keeps_cycles(before, forest, cycle)
       proof merging_keeps_edges(before, forest, cycle, root, group + 1)
+      proof merging_keeps_tolls(before, forest, cycle, root, tolls)
       spec depths = Depths { of: depths.of + [0] }
     } else {
       spec depths = forest.deepened(depths, group)
@@ -91,6 +113,7 @@ pub fn cheapest(node_count: Size, root: Size, edges: [Edge]) -> List<Size?> {
 
   kept = forest.expand()
   proof kept_edges_span(forest, root, depths, kept)
+  proof kept_edges_are_cheapest(forest, root, depths, tolls, kept)
   kept
 }
 
@@ -99,6 +122,7 @@ fn Forest.new(node_count: Size, root: Size, edges: [Edge]) -> Forest {
   claim result.edges == edges and result.outermost.size == result.groups.size == node_count
   claim result.is_valid() and result.has_chosen_only_before(0)
   claim result.has_cycles() and result.has_usable_edges(root) and result.misses_no_source(root, 0)
+  claim result.has_charged(root, [])
 
   is_reached = reach.reached(node_count, root, edges)
   var groups = List.filled_by(node_count, node => Group(node))
