@@ -50,7 +50,14 @@ pub data Lesson { dancer: Text, hours: Price }
 // part would never cover more. What makes a chain is that a learner may have a part of their own.
 pub data Plan { lessons: List<Lesson?> }
 
-pub fn Plan.hours(self) -> Hours { @lessons.sum(lesson => lesson?.hours else 0) }
+// A plan's hours, in hundredths.
+pub spec fn Plan.units(self) -> Int { @lessons.sum(lesson => lesson?.hours.units else 0) }
+
+pub fn Plan.hours(self) -> Hours {
+  claim result.units == @units()
+
+  @lessons.sum(lesson => lesson?.hours else 0)
+}
 
 // Every lesson is for a dancer who is listed as able to perform the part, at the listed price.
 pub fn Plan.fits(self, piece: Piece) -> Bool {

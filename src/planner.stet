@@ -8,7 +8,7 @@ import ./casting { Lesson, Piece, Plan }
 import ./reach { Edge }
 import ./recasting { could_be_covered, is_covered, recast, relies_on }
 
-part proofs/cover
+part proofs/cover, proofs/hours
 
 // A new plan for a piece, beside the one that it replaces.
 pub type Proposal {
@@ -136,10 +136,20 @@ fn old_absences_first(piece: Piece, old_plan: Plan) -> Plan {
   plan
 }
 
+spec fn is_within(plan: Plan, is_allowed: fn(Size, Lesson) -> Bool) -> Bool {
+  every at, lesson in plan.lessons { lesson is not some(given) or is_allowed(at, given) }
+}
+
 // Covers all that the allowed lessons can, in the fewest hours.
 fn cheapest_plan(piece: Piece, is_allowed: fn(Size, Lesson) -> Bool) -> Plan {
   claim result.fits(piece) and has_no_idle_lesson(piece, result)
-  claim every at, lesson in result.lessons { lesson is not some(given) or is_allowed(at, given) }
+  claim is_within(result, is_allowed)
+  claim every other: Plan {
+    if other.fits(piece) and is_within(other, is_allowed) and covers_as_much(piece, other, result) {
+      result.units() <= other.units()
+    }
+  }
+
   claim every at, part in piece.parts {
     every dancer, hours in part.able {
       if result.lessons[at] is none and is_allowed(at, Lesson { dancer, hours }) {
@@ -153,6 +163,14 @@ fn cheapest_plan(piece: Piece, is_allowed: fn(Size, Lesson) -> Bool) -> Plan {
   kept = arborescence.cheapest(spares + 1, spares, choices.edges)
   plan = Plan { lessons: kept[..spares].map(edge => choices.lessons[try edge]) }
   proof spanning_edges_cover(piece, choices, kept, plan)
+  prove every other: Plan {
+    if other.fits(piece) and is_within(other, is_allowed) and covers_as_much(piece, other, plan) {
+      plan.units() <= other.units()
+    }
+  } by {
+    cheapest_edges_take_fewest_hours(piece, choices, kept, plan, other)
+  }
+
   plan
 }
 

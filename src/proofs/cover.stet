@@ -8,6 +8,7 @@ spec fn Choices.are_listed(self, piece: Piece) -> Bool {
     edge.to < piece.parts.size
       and piece.parts[edge.to].able.get(lesson.dancer) == lesson.hours
       and edge.from == (piece.part_of(lesson.dancer) else piece.parts.size)
+      and 0 <= edge.cost - lesson.hours.units * (piece.parts.size + 1) <= 1
   }
 }
 
@@ -64,6 +65,10 @@ proof fn spanning_edges_cover(piece: Piece, choices: Choices, picks: [Size?], pl
   }
 
   claim plan.fits(piece) and has_no_idle_lesson(piece, plan)
+  claim every at in 0..root {
+    if reach.is_reachable(choices.edges, root, at) { is_covered(piece, plan, at) }
+  }
+
   claim every at in 0..root {
     every dancer: Text {
       if plan.lessons[at] is none and choices.has(at, dancer) { is_tied_down(piece, plan, dancer) }
