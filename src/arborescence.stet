@@ -67,7 +67,7 @@ pub spec fn are_cheapest(edges: [Edge], root: Int, picks: [Size?]) -> Bool {
 // Returns, for each node, the position in `edges` of the edge that leads to it. That's none for the
 // root, and for a node that the root can't reach.
 pub fn cheapest(node_count: Size, root: Size, edges: [Edge]) -> List<Size?> {
-  require is_graph(node_count, root, edges)
+  proved require is_graph(node_count, root, edges)
   claim result.size == node_count and are_picks(edges, result) and picks_span(edges, root, result)
   claim are_cheapest(edges, root, result)
   claim every node, pick in result {

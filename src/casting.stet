@@ -12,13 +12,19 @@ pub data Part {
   able: Map<Text, Price>,
 }
 
+// The most parts in a piece, and the most names in all of their lists together. It's far above any
+// real piece, and keeps the search's numbers in range.
+pub const max_entries = 700_000_000
+
 pub type Piece { pub readonly name: Text, pub readonly parts: List<Part> }
   claim every part in @parts { part.able.has(part.dancer) }
   claim every i in 0..@parts.size {
     every j in 0..i { @parts[i].dancer != @parts[j].dancer }
   }
 
-pub type Miscast = not_able(dancer: Text, part: Text) | two_parts(dancer: Text)
+  claim @parts.size <= max_entries and @parts.sum(part => part.able.size) <= max_entries
+
+pub type Miscast = not_able(dancer: Text, part: Text) | two_parts(dancer: Text) | too_large
 
 pub Miscast is Shown {
   fn text(self) -> Text {
@@ -26,11 +32,21 @@ pub Miscast is Shown {
       :not_able(dancer, part) =>
         "{dancer} is cast as {part}, but isn't listed as able to perform it"
       :two_parts(dancer) => "{dancer} is cast in two parts"
+      :too_large => "the piece is too large to plan"
     }
   }
 }
 
 pub fn Piece.new(name: Str, take parts: List<Part>) -> Piece {
+  claim if succeeds { result.name == name and identical(result.parts, parts) }
+  claim if fails :too_large {
+    parts.size > max_entries or parts.sum(part => part.able.size) > max_entries
+  }
+
+  if parts.size > max_entries or parts.sum(part => part.able.size) > max_entries {
+    fail Miscast.too_large
+  }
+
   for at, part in parts {
     if not part.able.has(part.dancer) { fail Miscast.not_able(part.dancer, part.name) }
     if parts[..at].any(other => other.dancer == part.dancer) { fail Miscast.two_parts(part.dancer) }
@@ -63,5 +79,12 @@ pub fn Plan.hours(self) -> Hours {
 pub fn Plan.fits(self, piece: Piece) -> Bool {
   @lessons.size == piece.parts.size and every at in 0..@lessons.size {
     @lessons[at] is not some(lesson) or piece.parts[at].able.get(lesson.dancer) == lesson.hours
+  }
+}
+
+// The old module's rule: nobody who is in the piece learns another of its parts.
+pub spec fn Plan.has_only_spares(self, piece: Piece) -> Bool {
+  every lesson in @lessons {
+    lesson is not some(given) or piece.part_of(given.dancer) is none
   }
 }

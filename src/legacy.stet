@@ -31,6 +31,10 @@ pub BadListing is Shown {
 
 // Returns a piece with its lists and prices, and the old module's plan for it.
 pub fn consult(dancers: [Dancer], entry: PieceEntry) -> (Piece, Plan) {
+  claim if succeeds {
+    result.1.fits(result.0) and result.1.has_only_spares(result.0)
+  }
+
   listings = OldModule.list_parts(dancers, entry)
   if listings.size != entry.parts.size { fail BadListing.wrong_count }
 

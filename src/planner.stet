@@ -22,7 +22,7 @@ pub type Proposal {
 
   // No cover is lost, and keeping it takes no more hours than it did.
   claim covers_as_much(@piece, @new_plan, @old_plan)
-  claim covers_as_much(@piece, @core, @old_plan) and @core.hours() <= @old_plan.hours()
+  claim covers_as_much(@piece, @core, @old_plan) and @core.units() <= @old_plan.units()
 
   // An absence is left uncovered only if no amount of rehearsal could cover it.
   claim covers_all_it_could(@piece, @new_plan)
@@ -45,7 +45,7 @@ pub type Proposal {
   }
 
   // The company never rehearses longer just to cover what it covered before.
-  claim if covers_as_much(@piece, @old_plan, @new_plan) { @new_plan.hours() <= @old_plan.hours() }
+  claim if covers_as_much(@piece, @old_plan, @new_plan) { @new_plan.units() <= @old_plan.units() }
 
 spec fn covers_as_much(piece: Piece, plan: Plan, other: Plan) -> Bool {
   every absent in 0..piece.parts.size {
@@ -59,29 +59,65 @@ spec fn covers_all_it_could(piece: Piece, plan: Plan) -> Bool {
   }
 }
 
+spec fn is_cheapest(piece: Piece, plan: Plan) -> Bool {
+  plan.fits(piece) and covers_all_it_could(piece, plan) and every other: Plan {
+    if other.fits(piece) and covers_as_much(piece, other, plan) { plan.units() <= other.units() }
+  }
+}
+
+spec fn is_part_of(part: Plan, whole: Plan) -> Bool {
+  part.lessons.size == whole.lessons.size
+    and every at, lesson in part.lessons { lesson is none or lesson == whole.lessons[at] }
+}
+
+// Some of the plan's lessons keep all of the old cover, within the old hours.
+spec fn keeps_old_cover(piece: Piece, plan: Plan, old_plan: Plan) -> Bool {
+  any part: Plan {
+    is_part_of(part, plan)
+      and covers_as_much(piece, part, old_plan)
+      and part.units() <= old_plan.units()
+  }
+}
+
 // Covers every absence that can be covered.
 pub fn propose(piece: Piece, old_plan: Plan) -> Proposal {
-  require old_plan.fits(piece)
+  proved require old_plan.fits(piece), old_plan.has_only_spares(piece)
   claim identical(result.piece, piece) and result.old_plan == old_plan
+  claim never panics
+  claim terminates
+
+  // The cheapest plan is only passed over for the sake of the old cover.
+  claim is_cheapest(piece, result.new_plan) or any cheapest: Plan {
+    is_cheapest(piece, cheapest) and not keeps_old_cover(piece, cheapest, old_plan)
+  }
 
   // The cheapest plan of all may send an old absence through a costly lesson that only a new
   // absence needs, and so make the old one dearer.
-  Proposal.checked(piece, old_plan, cheapest_plan(piece, (_, _) => true))
+  cheapest = cheapest_plan(piece, (_, _) => true)
+  prove is_cheapest(piece, cheapest) by { complete_plan_covers_all(piece, cheapest) }
+  Proposal.checked(piece, old_plan, cheapest)
     else Proposal.checked(piece, old_plan, old_absences_first(piece, old_plan))
-    else panic("planning the old absences first keeps their cover and their hours")
+    else never
 }
 
 // Returns none if the new plan would lose any of the old one's cover, or take longer over it.
 fn Proposal.checked(piece: Piece, old_plan: Plan, new_plan: Plan) -> Proposal? {
   require old_plan.fits(piece), new_plan.fits(piece)
   proved require is_complete(piece, new_plan)
+  claim if keeps_old_cover(piece, new_plan, old_plan) { result is not none }
+  claim if result is some(made) {
+    identical(made.piece, piece) and made.old_plan == old_plan and made.new_plan == new_plan
+  }
+
+  claim never panics
 
   proof complete_plan_covers_all(piece, new_plan)
   old_absences = covered_absences(piece, old_plan)
   core = lessons_for(piece, new_plan, old_absences)
+  proof needed_lessons_suffice(piece, old_plan, new_plan, core)
   if old_absences.any(absent => recast(piece, core, absent) is none) { return none }
   if core.hours() > old_plan.hours() { return none }
-  prove if covers_as_much(piece, old_plan, new_plan) { core.lessons == new_plan.lessons }
+  proof extra_lessons_add_cover(piece, old_plan, new_plan, core)
   Proposal { piece, old_plan, new_plan, core }
 }
 
@@ -106,10 +142,22 @@ fn lessons_for(piece: Piece, plan: Plan, absences: Set<Size>) -> Plan {
     lesson is none or any absent in absences { relies_on(piece, plan, absent, at) }
   }
 
+  claim every absent in absences {
+    if is_covered(piece, plan, absent) { is_covered(piece, result, absent) }
+  }
+
+  claim never panics
+
   var used = Set<Size>()
   for absent in absences {
     invariant every at in used {
       any other in absences { relies_on(piece, plan, other, at) }
+    }
+
+    invariant every done in absences {
+      _rest.has(done)
+        or not is_covered(piece, plan, done)
+        or moves_only_within(piece, plan, done, used)
     }
 
     if recast(piece, plan, absent) is some(moves) { used.extend(moves.keys()) }
@@ -123,16 +171,22 @@ fn lessons_for(piece: Piece, plan: Plan, absences: Set<Size>) -> Plan {
 // Covers the old absences as cheaply as their own parts allow, and then adds the rest around them.
 // The old plan is one of the choices in that first round, so the round can't cost more.
 fn old_absences_first(piece: Piece, old_plan: Plan) -> Plan {
-  proved require old_plan.fits(piece)
-  claim is_complete(piece, result)
+  proved require old_plan.fits(piece), old_plan.has_only_spares(piece)
+  claim is_complete(piece, result) and keeps_old_cover(piece, result, old_plan)
 
   old_absences = covered_absences(piece, old_plan)
+  prove every at, lesson in old_plan.lessons { lesson is none or old_absences.has(at) } by {
+    recasting.chain_extends(piece, old_plan, at)
+  }
+
   first = cheapest_plan(piece, (at, _) => old_absences.has(at))
   plan = cheapest_plan(
     piece,
     (at, lesson) => first.lessons.get(at) is not some(some(given)) or given == lesson,
   )
   proof first_round_is_kept(piece, first, plan)
+  prove covers_as_much(piece, first, old_plan) and covers_as_much(piece, old_plan, first)
+  prove is_part_of(first, plan) and first.units() <= old_plan.units()
   plan
 }
 
@@ -178,7 +232,7 @@ fn cheapest_plan(piece: Piece, is_allowed: fn(Size, Lesson) -> Bool) -> Plan {
 data Choices { edges: List<Edge>, lessons: List<Lesson> }
 
 fn Choices.new(piece: Piece, is_allowed: fn(Size, Lesson) -> Bool) -> Choices {
-  claim result.are_listed(piece)
+  claim result.are_listed(piece) and result.edges.size <= piece.parts.sum(part => part.able.size)
   claim every at, edge in result.edges { is_allowed(edge.to, result.lessons[at]) }
   claim every to, part in piece.parts {
     every dancer, hours in part.able {
@@ -188,6 +242,7 @@ fn Choices.new(piece: Piece, is_allowed: fn(Size, Lesson) -> Bool) -> Choices {
 
   var choices = Choices { edges: [], lessons: [] }
   for to, part in piece.parts {
+    invariant choices.edges.size <= piece.parts[..to].sum(done => done.able.size)
     invariant choices.are_listed(piece)
     invariant every at, edge in choices.edges { is_allowed(edge.to, choices.lessons[at]) }
     invariant every done in 0..to {
@@ -197,6 +252,8 @@ fn Choices.new(piece: Piece, is_allowed: fn(Size, Lesson) -> Bool) -> Choices {
     }
 
     for dancer, hours in part.able {
+      invariant choices.edges.size + _rest.size()
+        <= piece.parts[..to].sum(done => done.able.size) + part.able.size
       invariant choices.are_listed(piece)
       invariant every at, edge in choices.edges { is_allowed(edge.to, choices.lessons[at]) }
       invariant every done in 0..=to {

@@ -8,7 +8,7 @@ pub const max_count = 1 << 30
 
 pub data Edge { from: Size, to: Size, cost: Size }
 
-pub fn is_graph(node_count: Int, root: Int, edges: [Edge]) -> Bool {
+pub spec fn is_graph(node_count: Int, root: Int, edges: [Edge]) -> Bool {
   0 <= root < node_count <= max_count
     and edges.size <= max_count
     and edges.all(edge => edge.from < node_count and edge.to < node_count)
@@ -38,7 +38,7 @@ pub spec fn is_reachable(edges: [Edge], root: Int, node: Int) -> Bool {
 
 // Says for each node whether there's a path to it from the root.
 pub fn reached(node_count: Size, root: Size, edges: [Edge]) -> List<Bool> {
-  require is_graph(node_count, root, edges)
+  proved require is_graph(node_count, root, edges)
   claim result.size == node_count
   claim every node, is_reached in result { is_reached == is_reachable(edges, root, node) }
   claim never panics

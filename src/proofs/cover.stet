@@ -129,3 +129,10 @@ proof fn first_round_is_kept(piece: Piece, first: Plan, plan: Plan) {
     recasting.outsider_is_needed(piece, absent, cast, unlearned_parts(plan))
   }
 }
+
+proof fn extra_lessons_add_cover(piece: Piece, old_plan: Plan, plan: Plan, core: Plan) {
+  require plan.fits(piece), has_no_idle_lesson(piece, plan)
+  require is_part_of(core, plan), covers_as_much(piece, core, old_plan)
+  claim covers_as_much(piece, plan, old_plan)
+  claim if covers_as_much(piece, old_plan, plan) { core.lessons == plan.lessons }
+}

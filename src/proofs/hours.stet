@@ -96,3 +96,46 @@ proof fn cheapest_edges_take_fewest_hours(
   cost_follows_hours(piece, choices, others, other, root)
   prove plan.units() * (root + 1) <= other.units() * (root + 1) + root
 }
+
+spec fn moves_only_within(piece: Piece, plan: Plan, absent: Size, parts: Set<Size>) -> Bool {
+  any cast: List<Text> {
+    recasting.can_go_on(piece, plan, absent, cast)
+      and every at in 0..cast.size { parts.has(at) or cast[at] == piece.parts[at].dancer }
+  }
+}
+
+// Any part of a plan that keeps the old cover has all the lessons that the old absences rely on.
+proof fn needed_lessons_suffice(piece: Piece, old_plan: Plan, plan: Plan, core: Plan) {
+  require plan.fits(piece), is_part_of(core, plan)
+  require every at, lesson in core.lessons {
+    lesson is none or any absent in 0..piece.parts.size {
+      is_covered(piece, old_plan, absent) and relies_on(piece, plan, absent, at)
+    }
+  }
+
+  claim if keeps_old_cover(piece, plan, old_plan) {
+    covers_as_much(piece, plan, old_plan) and core.units() <= old_plan.units()
+  }
+
+  prove every part: Plan {
+    if is_part_of(part, plan) and covers_as_much(piece, part, old_plan) {
+      covers_as_much(piece, plan, old_plan) and core.units() <= part.units()
+    }
+  } by {
+    prove every absent in 0..piece.parts.size {
+      every cast: List<Text> {
+        if recasting.can_go_on(piece, part, absent, cast) {
+          recasting.can_go_on(piece, plan, absent, cast)
+        }
+      }
+    }
+
+    prove is_part_of(core, part)
+    part_takes_no_longer(core, part)
+  }
+}
+
+proof fn part_takes_no_longer(part: Plan, whole: Plan) {
+  require is_part_of(part, whole)
+  claim part.units() <= whole.units()
+}
