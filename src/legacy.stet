@@ -29,10 +29,27 @@ pub BadListing is Shown {
   }
 }
 
+// The part has just this listing's able dancers, at its prices.
+spec fn Listing.has_prices_of(self, part: Part) -> Bool {
+  every dancer: Text { part.able.get(dancer)?.units == @able.get(dancer)?.units }
+}
+
 // Returns a piece with its lists and prices, and the old module's plan for it.
 pub fn consult(dancers: [Dancer], entry: PieceEntry) -> (Piece, Plan) {
   claim if succeeds {
     result.1.fits(result.0) and result.1.has_only_spares(result.0)
+  }
+
+  // So "listed as able" and "the old plan" mean what the module said, wherever they're claimed.
+  claim if succeeds {
+    last OldModule.list_parts(dancers, entry) returned answer
+      and answer.size == entry.parts.size == result.0.parts.size
+      and every at, part in result.0.parts {
+        part.name == entry.parts[at].name
+          and part.dancer == entry.parts[at].dancer
+          and answer[at].has_prices_of(part)
+          and result.1.lessons[at]?.dancer == answer[at].understudy
+      }
   }
 
   listings = OldModule.list_parts(dancers, entry)
@@ -40,15 +57,21 @@ pub fn consult(dancers: [Dancer], entry: PieceEntry) -> (Piece, Plan) {
 
   names = Set<Text>.of(dancers.map(dancer => dancer.name))
   parts = List.filled_by(listings.size, at => listed_part(entry.parts[at], listings[at], names))
+  prove every at, part in parts { listings[at].has_prices_of(part) }
   piece = Piece(entry.name, parts)
   lessons = List.filled_by(listings.size, at => {
     listings[at].understudy.map(dancer => old_lesson(piece, piece.parts[at], dancer))
   })
 
+  prove every at, lesson in lessons { lesson?.dancer == listings[at].understudy }
   (piece, Plan { lessons })
 }
 
 fn listed_part(entry: PartEntry, listing: Listing, dancers: Set<Text>) -> Part {
+  claim if succeeds {
+    result.name == entry.name and result.dancer == entry.dancer and listing.has_prices_of(result)
+  }
+
   var able = Map<Text, Price>()
   for dancer, hours in listing.able {
     if not dancers.has(dancer) { fail BadListing.stranger(dancer) }

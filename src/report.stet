@@ -2,7 +2,7 @@
 import unicode
 import ./casting { Hours, Lesson, Piece, Plan }
 import ./planner { Proposal }
-import ./recasting { Moves, could_be_covered, recast }
+import ./recasting { Moves, could_be_covered, is_covered, recast }
 
 pub fn render(proposals: [Proposal]) -> Text {
   (proposals.map(piece_section) + [totals_section(proposals)]).join("\n")
@@ -72,6 +72,15 @@ data Totals { hours: Hours = 0, covered: Int = 0, uncovered_dancers: Set<Text> =
 
 fn Totals.add(edit self, piece: Piece, plan: Plan) {
   proved require plan.fits(piece)
+  claim @hours.units == old @hours.units + plan.units()
+  claim @covered
+    == old @covered + range_list(0, piece.parts.size).count(at => is_covered(piece, plan, at))
+  claim every dancer: Text {
+    @uncovered_dancers.has(dancer)
+      == (old @uncovered_dancers.has(dancer) or any at, part in piece.parts {
+        part.dancer == dancer and not is_covered(piece, plan, at)
+      })
+  }
 
   @hours += plan.hours()
   for absent, part in piece.parts {
