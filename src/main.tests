@@ -65,3 +65,55 @@ test "a missing file has its own exit code" {
   Env.arguments = ["in"]
   expect main() == 2 and Log.lines == [`understudies: "in": no such file or folder`]
 }
+
+test "the company file has to be named" { expect main() == 2 and Stdout.out == "" }
+
+test "lost output has its own exit code" {
+  Stdout.lost = true
+  expect run_on(example) == 3
+}
+
+test "a piece with no parts has nothing to cover" {
+  expect run_on(`{"dancers": [], "pieces": [{"name": "Interval", "parts": []}]}`) == 0
+  expect Stdout.out.contains("== Interval ==") and Stdout.out.contains("Absences covered, of 0")
+}
+
+// A solo of the greatest length, with one spare dancer.
+fn longest_solo(pace: Str) -> Text {
+  """
+    \{"dancers": [\{"name": "Ann", "mode": "standing"},
+                 \{"name": "Sam", "mode": "standing", "hours_per_minute": {pace}}],
+     "pieces": [\{"name": "Solo", "parts": [\{"name": "Lead", "dancer": "Ann", "minutes": 1000000}]}]}
+    """
+}
+
+test "a price of just a million hours is accepted" {
+  expect run_on(longest_solo(pace: "1")) == 0
+  expect Stdout.out.contains("Hours in all             1000000.00  1000000.00\n")
+}
+
+test "the highest price that a file can lead to is refused" {
+  expect run_on(longest_solo(pace: "1000000")) == 1
+  expect Log.lines
+    == ["understudies: in: Solo: Sam's price for Lead isn't from 0 to a million hours"]
+}
+
+test "a wrong answer from the old module is explained, and no report is printed" {
+  ann = legacy.Listing { able: Map.of_pairs([("Ann", 0)]), understudy: none }
+  listings: List<List<legacy.Listing>> = [
+    [ann, ann],
+    [legacy.Listing { ..ann, able: Map.of_pairs([("Ann", 0), ("Zed", 1)]) }],
+    [legacy.Listing { ..ann, understudy: "Sam" }],
+  ]
+
+  messages = [
+    "listed the wrong number of parts",
+    "listed Zed, who isn't in the company",
+    "gave Lead to Sam, who isn't both able and spare",
+  ]
+
+  at = each(0..3)
+  legacy.OldModule.list_parts.answer_next(listings[at])
+  expect run_on(longest_solo(pace: "1")) == 1 and Stdout.out == ""
+  expect Log.lines == ["understudies: in: Solo: the old module {messages[at]}"]
+}

@@ -29,6 +29,17 @@ test "nobody moves over unless it saves time" {
   expect learners(propose(close, plan_of(close, ["Sam", "Sam"])).new_plan) == ["Bo", "Sam"]
 }
 
+test "dancers who all know each other's parts still need a way out to the spare one" {
+  piece = piece_of([
+    part("Ann", [("Bo", 0), ("Cy", 0)]),
+    part("Bo", [("Ann", 0), ("Cy", 0)]),
+    part("Cy", [("Ann", 0), ("Bo", 0), ("Sam", 1_000_000)]),
+  ])
+
+  plan = propose(piece, plan_of(piece, ["", "", "Sam"])).new_plan
+  expect plan.hours() == 1_000_000 and recast(piece, plan, each(0..3)) is not none
+}
+
 // Cy is quick to learn Bo's part, but can only move over once Ann has learned Cy's.
 fn detour(ann_hours: Price) -> Proposal {
   piece = piece_of([
