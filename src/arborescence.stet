@@ -81,12 +81,15 @@ pub fn cheapest(node_count: Size, root: Size, edges: [Edge]) -> List<Size?> {
   spec var depths = Depths { of: range_list(0, node_count).map(_ => 0) }
   spec var tolls: List<Toll> = []
   while group < forest.groups.size {
-    invariant forest.edges == edges and forest.outermost.size == node_count
     invariant forest.is_valid() and forest.has_chosen_only_before(group)
     invariant forest.descends(depths, -1)
+
+    // The kept edges will reach every node that they can. See proofs/spanning.stet.
     invariant forest.has_cycles()
       and forest.has_usable_edges(root)
       and forest.misses_no_source(root, group)
+
+    // No other edges will be cheaper. See proofs/tolls.stet.
     invariant tolls.size == group and forest.has_charged(root, tolls)
     decreases (forest.outer_count(), forest.groups.size - group)
 
@@ -242,17 +245,9 @@ fn Forest.cheapest_entrances(self, cycle: [Size]) -> List<Entrance> {
       @enters_cycle(best, cycle) and @source_of(best) == source
     }
 
-    for seen, entrance in @groups[member].entrances {
+    for entrance in @groups[member].entrances {
       invariant every earlier in cycle[..done] {
         every other in @groups[earlier].entrances { @is_matched(by_source, cycle, other) }
-      }
-
-      invariant every other in @groups[member].entrances[..seen] {
-        @is_matched(by_source, cycle, other)
-      }
-
-      invariant every source, best in by_source {
-        @enters_cycle(best, cycle) and @source_of(best) == source
       }
 
       source = @edges[entrance.edge].from

@@ -244,7 +244,6 @@ fn Choices.new(piece: Piece, is_allowed: fn(Size, Lesson) -> Bool) -> Choices {
   for to, part in piece.parts {
     invariant choices.edges.size <= piece.parts[..to].sum(done => done.able.size)
     invariant choices.are_listed(piece)
-    invariant every at, edge in choices.edges { is_allowed(edge.to, choices.lessons[at]) }
     invariant every done in 0..to {
       every dancer, hours in piece.parts[done].able {
         if is_allowed(done, Lesson { dancer, hours }) { choices.has(done, dancer) }
@@ -254,7 +253,6 @@ fn Choices.new(piece: Piece, is_allowed: fn(Size, Lesson) -> Bool) -> Choices {
     for dancer, hours in part.able {
       invariant choices.edges.size + _rest.size()
         <= piece.parts[..to].sum(done => done.able.size) + part.able.size
-      invariant choices.are_listed(piece)
       invariant every at, edge in choices.edges { is_allowed(edge.to, choices.lessons[at]) }
       invariant every done in 0..=to {
         every other, price in piece.parts[done].able {

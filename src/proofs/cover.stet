@@ -38,6 +38,7 @@ spec fn is_tied_down(piece: Piece, plan: Plan, dancer: Text) -> Bool {
   piece.part_of(dancer) is some(at) and at < plan.lessons.size and plan.lessons[at] is none
 }
 
+// Every lesson covers an absence, and a part has no learner only if nobody able can move over.
 spec fn is_complete(piece: Piece, plan: Plan) -> Bool {
   plan.fits(piece) and has_no_idle_lesson(piece, plan) and every at, part in piece.parts {
     if plan.lessons[at] is none {
@@ -81,17 +82,6 @@ proof fn spanning_edges_cover(piece: Piece, choices: Choices, picks: [Size?], pl
     if picks[at] is some(edge) { not choices.edges[edge].enters(gaps) }
   } by {
     recasting.chain_extends(piece, plan, at)
-  }
-
-  prove not arborescence.picks_enter(choices.edges, picks, gaps)
-  prove every at in 0..root {
-    if reach.is_reachable(choices.edges, root, at) { is_covered(piece, plan, at) }
-  } by {
-    prove not gaps.has(at)
-  }
-
-  prove every at in 0..root {
-    if is_covered(piece, plan, at) { plan.lessons[at] is not none }
   }
 
   reach.edges_extend_paths(choices.edges, root)

@@ -85,6 +85,7 @@ spec fn Group.has_chosen_from(self, before: [Entrance]) -> Bool {
     }
 }
 
+// All that `choose_entrance` does. The lemmas go by this, and not by its code.
 spec fn Forest.is_after_choice(self, before: Forest, chooser: Size) -> Bool {
   @edges == before.edges
     and @outermost == before.outermost
@@ -117,6 +118,7 @@ spec fn Forest.has_merged(self, before: Forest, members: [Size]) -> Bool {
   }
 }
 
+// All that `merge` does.
 spec fn Forest.is_after_merge(self, before: Forest, cycle: [Size]) -> Bool {
   merged = before.groups.size
   @edges == before.edges
@@ -189,10 +191,6 @@ proof fn merging_keeps_valid(before: Forest, after: Forest, cycle: [Size]) {
   }
 
   prove merged.has_valid_edges(after.edges)
-  prove every at in 0..before.groups.size { after.groups[at].has_valid_edges(after.edges) } by {
-    prove before.groups[at].has_valid_edges(before.edges)
-    cases cycle.has(at)
-  }
 }
 
 // A number for each group that falls along the chosen edges, which shows that they have no cycle.
@@ -230,10 +228,4 @@ proof fn merging_keeps_depths(before: Forest, after: Forest, cycle: [Size], dept
   require before.is_valid(), before.is_outer_cycle(cycle), after.is_after_merge(before, cycle)
   require before.descends(depths, cycle[0])
   claim after.descends(Depths { of: depths.of + [0] }, -1)
-
-  prove every at in 0..before.groups.size {
-    if after.behind(at) is some(next) {
-      before.behind(at) is some(was) and (next == was or next == before.groups.size)
-    }
-  }
 }

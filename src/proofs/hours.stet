@@ -86,7 +86,6 @@ proof fn cheapest_edges_take_fewest_hours(
 
   others = range_list(0, root + 1)
     .map(at => if 0 <= at < root { choices.pick_for(at, other.lessons[at]) } else { none })
-  prove choices.give(piece, others, other)
   covering_plan_spans(piece, choices, others, other)
   prove arborescence.total_cost(choices.edges, picks)
     <= arborescence.total_cost(choices.edges, others)
@@ -94,7 +93,6 @@ proof fn cheapest_edges_take_fewest_hours(
     <= arborescence.total_cost(choices.edges, others[..root])
   cost_follows_hours(piece, choices, picks, plan, root)
   cost_follows_hours(piece, choices, others, other, root)
-  prove plan.units() * (root + 1) <= other.units() * (root + 1) + root
 }
 
 spec fn moves_only_within(piece: Piece, plan: Plan, absent: Size, parts: Set<Size>) -> Bool {
@@ -131,11 +129,5 @@ proof fn needed_lessons_suffice(piece: Piece, old_plan: Plan, plan: Plan, core: 
     }
 
     prove is_part_of(core, part)
-    part_takes_no_longer(core, part)
   }
-}
-
-proof fn part_takes_no_longer(part: Plan, whole: Plan) {
-  require is_part_of(part, whole)
-  claim part.units() <= whole.units()
 }

@@ -7,20 +7,12 @@ pub proof fn outsider_is_needed(piece: Piece, absent: Size, cast: [Text], parts:
     parts.has(at) and not performs_one_of(piece, cast[at], parts)
   }
 
+  // Otherwise every part would get its dancer from a different part, and none from `absent`.
   if every at in 0..cast.size {
     if parts.has(at) { performs_one_of(piece, cast[at], parts) }
   } {
     origins = range_list(0, cast.size)
       .map(at => if parts.has(at) { piece.part_of(cast[at]) else at } else { at })
-    prove every at in 0..cast.size {
-      0 <= origins[at] < cast.size
-        and origins[at] != absent
-        and if parts.has(at) {
-          parts.has(origins[at]) and piece.parts[origins[at]].dancer == cast[at]
-        } else {
-          origins[at] == at
-        }
-    }
 
     pigeonhole_in_range(origins, origin => origin, 0, cast.size)
   }

@@ -80,8 +80,6 @@ proof fn merging_keeps_sources(before: Forest, after: Forest, cycle: [Size], fro
         after.source_of(best) == from and best.extra_cost <= entrance.extra_cost
       }
     }
-  } by {
-    cases cycle.has(before.outermost[to])
   }
 }
 
@@ -97,7 +95,6 @@ proof fn merging_keeps_edges(before: Forest, after: Forest, cycle: [Size], root:
   claim after.misses_no_source(root, next)
 
   prove every at in 0..after.edges.size { after.has_source_of(root, next, at) } by {
-    prove before.has_source_of(root, next, at)
     merging_keeps_sources(before, after, cycle, before.edges[at].from, before.edges[at].to)
   }
 }
@@ -240,7 +237,6 @@ proof fn spreads_around(ring: [Bool]) {
   claim every flag in ring { flag }
 
   spreads_back(ring, ring.size)
-  prove ring[0] and ring[ring.size - 1]
 }
 
 proof fn spreads_back(flags: [Bool], end: Int) {
@@ -299,13 +295,6 @@ proof fn kept_edges_span(forest: Forest, root: Size, depths: Depths, kept: [Size
     pick is none or (node != root and is_reachable(forest.edges, root, node))
   }
 
-  prove every node, pick in kept {
-    pick is not some(at) or (is_usable(forest.edges, root, at) and forest.edges[at].to == node)
-  } by {
-    kept_edge_enters(forest, node)
-  }
-
-  reach.edges_extend_paths(forest.edges, root)
   prove every cut: SpecSet<Int> {
     every node in 0..kept.size {
       if not picks_enter(forest.edges, kept, cut)

@@ -84,7 +84,6 @@ proof fn choosing_adds_toll(before: Forest, after: Forest, root: Size, tolls: [T
 
   prove every at in 0..after.edges.size { after.bounds_slack(root, tolls + [toll], at) } by {
     prove before.bounds_slack(root, tolls, at)
-    cases before.outermost[before.edges[at].to] == tolls.size
   }
 }
 
@@ -98,10 +97,7 @@ proof fn merging_keeps_tolls(
   require before.is_valid(), after.is_after_merge(before, cycle), before.has_charged(root, tolls)
   claim after.has_charged(root, tolls)
 
-  prove after.groups[before.groups.size].tracks_slack(after.edges, tolls)
-  prove every group in after.groups { group.tracks_slack(after.edges, tolls) }
   prove every at in 0..after.edges.size { after.bounds_slack(root, tolls, at) } by {
-    prove before.bounds_slack(root, tolls, at)
     merging_keeps_sources(before, after, cycle, before.edges[at].from, before.edges[at].to)
   }
 }
@@ -113,10 +109,8 @@ proof fn one_edge_is_kept(forest: Forest, inner: Size, outer: Size, edge: Size) 
   claim forest.kept_edge(outer) == edge
   decreases outer - inner
 
-  kept_edge_enters(forest, inner)
   if inner < outer and forest.groups[inner].parent is some(parent) {
     groups_nest(forest, parent, outer, forest.edges[edge].to)
-    prove forest.chose_from(inner, parent)
     one_edge_is_kept(forest, parent, outer, edge)
   }
 }
@@ -193,11 +187,7 @@ proof fn spanning_edges_pay(edges: [Edge], root: Size, picks: [Size?], toll: Tol
   wider = toll.nodes.union(
     reach.all_nodes(picks.size).filter(other => not is_reachable(edges, root, other))
   )
-  prove is_reachable(edges, root, root)
-  prove wider.has(node) and not wider.has(root)
   prove picks_enter(edges, picks, wider)
-  reach.edges_extend_paths(edges, root)
-  prove any pick in picks { toll.on_pick(edges, root, pick) == toll.price }
 }
 
 proof fn toll_is_unavoidable(
@@ -214,7 +204,6 @@ proof fn toll_is_unavoidable(
 
   if forest.groups[at].chosen is some(edge) {
     prove forest.groups[root].chosen is none and forest.is_outer(root)
-    reach.edges_extend_paths(forest.edges, root)
     spanning_edges_pay(forest.edges, root, picks, toll, forest.edges[edge].to)
   }
 }
@@ -233,14 +222,12 @@ proof fn kept_edges_are_cheapest(
   claim are_cheapest(forest.edges, root, kept)
 
   edges = forest.edges
-  kept_edges_span(forest, root, depths, kept)
   prove every at, toll in tolls { toll.takings(edges, root, kept) <= toll.price } by {
     kept_edges_pay_once(forest, root, kept, at, toll)
   }
 
   sum_le(kept, pick => pick_cost(edges, pick), pick => paid(edges, root, tolls, pick))
   payments_are_takings(edges, root, tolls, kept)
-  sum_le(tolls, toll => toll.takings(edges, root, kept), toll => toll.price)
   prove every others: List<Size?> {
     if others.size == kept.size and picks_span(edges, root, others) {
       total_cost(edges, others) >= tolls.sum(toll => toll.price)
@@ -266,7 +253,5 @@ proof fn tolls_are_a_floor(
     toll_is_unavoidable(forest, root, depths, picks, at, toll)
   }
 
-  sum_le(tolls, toll => toll.price, toll => toll.takings(edges, root, picks))
   payments_are_takings(edges, root, tolls, picks)
-  sum_le(picks, pick => paid(edges, root, tolls, pick), pick => pick_cost(edges, pick))
 }
