@@ -65,8 +65,22 @@ For each piece, it finds the cheapest lessons that cover every absence that can 
 ## What's sure
 Each of these is about one piece, as the old module lists and prices it.
 
-**Proved.** A recasting fills every part with someone who is there, is listed as able to perform it, and either usually does or learns it in that plan. Nobody has two parts in it. A recasting is found whenever the plan allows one.
+**Proved**
+- A recasting fills every part with someone who is there, is listed as able to perform it, and either usually does or learns it in that plan. Nobody has two parts in it, and nobody moves who needn't. One is found whenever the plan allows it.
+- The lists, the prices and the old plan are just those that the Python returned. Both plans teach parts only to dancers who are listed as able, at the listed prices.
+- The new plan covers every absence that the old plan covered, and the lessons for those take no more hours than the old plan did.
+- It leaves an absence uncovered only if the piece couldn't go on even with everyone knowing every part that they're able to perform.
+- Each of its lessons is either needed for the old cover, or covers an absence that the old plan missed. So with no new cover, there are no extra hours.
+- It takes the fewest hours of any plan that covers as much with one learner for each part, unless the cheapest plan that was found would make the old cover dearer. Another plan that ties with that one isn't tried.
+- Planning always finishes with such a plan, and never crashes, given enough memory. It still checks the old cover and its hours on every run, but only to choose between its two plans, since the second always passes.
 
-**Checked on every run,** with a proof that no plan can skip the check. The new plan teaches parts only to dancers who are listed as able, at the listed prices. It covers every absence that the old plan covered, and the lessons for those take no more hours than the old plan did.
+**Where the proofs stop.** They begin when the Python's answer has been accepted. They end with the plans, the recastings, the reason for each gap, and what a piece adds to each plan's total hours, its count of absences and the dancers that it can't do without.
 
-**Only tested.** That the search always finds such a plan, covers all that can be covered, and is as cheap as is said above, by comparison with trying every set of lessons on small pieces. Reading the file, the Python module and the checks on its answers, adding up hours, and printing are only tested too. test/audit.py acts out the printed recastings of a thousand generated pieces, and of one with 998 parts, which takes about two seconds to plan.
+**Only tested**
+- Reading the file, the Python module's rules, and that a valid file and a valid answer are accepted.
+- The rest of the report: adding up the pieces, the "for new cover" marks, and printing. test/audit.py works out the prices and the old plan afresh from the company, and checks every line of the reports on a thousand generated pieces.
+- That a second learner for a part would never save hours, by trying every set of lessons on small pieces, and that spare dancers win ties.
+
+A piece with 998 parts, which the audit also checks, takes about two seconds. Nothing checks that time.
+
+The claims about a plan are at the top of src/planner.stet, and those about a recasting are in src/recasting.stet. Their lemmas are in src/proofs/.

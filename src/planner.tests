@@ -61,6 +61,7 @@ test "an old absence isn't made dearer, even to save hours overall" {
   expect learners(proposal.new_plan) == ["Sam", "Sam", "Ann"] and proposal.core.hours() == 10
 }
 
+// `propose` is proved never to offer a plan that loses cover. The check refuses one all the same.
 test "a plan that loses cover or takes longer is refused" {
   piece = piece_of([part("Ann", [("Sam", 2), ("Tom", 3), ("Bo", 1)]), part("Bo", [])])
   new_plan = plan_of(piece, [each("", "Bo", "Tom"), ""])
