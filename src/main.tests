@@ -52,6 +52,12 @@ test "an unknown dancer is refused" {
     == `understudies: in: Night Shift: no dancer is named "Cleo B"`
 }
 
+test "a dancer who's pasted in again with a zero-width space doesn't cover their own absence" {
+  again = "\{\"name\": \"Dev\u{200b}\", \"mode\": \"standing\", \"skills\": [\"signing\"]},"
+  expect refusal(`"dancers": [`, `"dancers": [` + again)
+    == "understudies: in: two dancers are named Dev"
+}
+
 test "a price that's out of range is refused" {
   expect refusal(`"minutes": 10`, `"minutes": 1000000`)
     == "understudies: in: Estuary: Finn's price for Heron isn't from 0 to a million hours"
