@@ -1,3 +1,5 @@
+import random
+
 const sample = """
   \{"dancers": [\{"name": "Ann", "mode": "wheelchair"}, \{"name": "Bo", "mode": "standing"}],
    "pieces": [
@@ -23,6 +25,70 @@ test "a repeated name is refused, whatever its case or padding" {
   expect complaint(`"name": "Bo"`, `"name": "ann "`) == "two dancers are named ann "
   expect complaint("Solo", "Duet") == "two pieces are named Duet"
   expect complaint("Echo", "Lead") == "Duet: two parts are named Lead"
+}
+
+fn chars_with(property: Str) -> List<Char> {
+  bounds = unicode.property_ranges(property) else panic("Unicode has this property")
+  var chars = List<Char>()
+  for range in bounds.chunks(2) {
+    for code in range[0]..=range[1] {
+      char = Char.of(u32(code)) else continue
+      if not char.is_unsafe_to_print() { chars.push(char) }
+    }
+  }
+
+  chars
+}
+
+const spaces: List<Char> = chars_with("White_Space")
+const invisibles: List<Char> = chars_with("Default_Ignorable_Code_Point")
+
+// The sample, with these names for its two dancers, its two pieces or its two parts.
+fn complaint_about(kind: Str, first: Str, second: Str) -> Text {
+  (one, other) = match kind {
+    "dancers" => ("Ann", "Bo")
+    "pieces" => ("Solo", "Duet")
+    else => ("Lead", "Echo")
+  }
+
+  complaint(sample, sample.replace(one, first).replace(other, second))
+}
+
+fn run_of(edit rng: random.Rng, chars: [Char], at_least: Size) -> Text {
+  List.filled_by(at_least + rng.below(3), _ => "{chars[rng.below(chars.size)]}").join("")
+}
+
+// Types a name again in a way that a reader would take for the same one.
+fn retyped(edit rng: random.Rng, name: Str) -> Text {
+  var typed = run_of(edit rng, spaces, at_least: 0)
+  spelling = if rng.below(2) == 0 { unicode.nfd(name) } else { unicode.upper(name) }
+  for char in spelling.chars {
+    typed += if char == ' ' { run_of(edit rng, spaces, at_least: 1) } else { "{char}" }
+    typed += run_of(edit rng, invisibles, at_least: 0)
+  }
+
+  typed + run_of(edit rng, spaces, at_least: 0)
+}
+
+test "names that read the same are never taken for two" (seed: u64) {
+  var rng = random.new(seed)
+  kind = each("dancers", "pieces", "parts")
+  name = each("Dev", "Zoë de la Cruz", "علی رضا")
+  first = retyped(edit rng, name)
+  second = retyped(edit rng, name)
+  expect complaint_about(kind, first, second).ends_with("two {kind} are named {second}")
+}
+
+test "no character that can't be seen makes a name, or a new one" {
+  for char in spaces + invisibles {
+    expect complaint("Lead", "{char}") == `"pieces[1].parts[0].name": can't be blank`
+    expect complaint_about("dancers", "Al B", "Al {char}B") == "two dancers are named Al {char}B"
+  }
+}
+
+test "names that read differently are accepted, even with a joiner inside" {
+  (first, second) = each(("Zoe", "Zoë"), ("Ann Lee", "Annlee"), ("علی\u{200c}رضا", "علی"))
+  expect complaint_about(each("dancers", "pieces", "parts"), first, second) == "accepted"
 }
 
 test "a part can only name the company's dancers" {
