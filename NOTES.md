@@ -17,7 +17,7 @@
 
 ## Other rules
 - Between plans of equal hours, the search prefers the one with fewer lessons for dancers who are already in the piece. Beyond that, a chain may be of any length.
-- Two dancers, two pieces or two parts of a piece can't have names that differ only in case or padding. Everywhere else, names and skills have to be spelled exactly.
+- Two dancers, two pieces or two parts of a piece can't have names that differ only in case, spacing or invisible characters. Case follows Unicode's default rules, which don't pair the Turkish ı with I. Everywhere else, names and skills have to be spelled exactly.
 - The usual cast has to keep rules 1 and 2 as well, or the file is refused.
 - A part's minutes, a dancer's pace and a lesson's hours have at most two decimal places, and are refused above a million, so that no total can overflow.
 - A piece is refused if its parts' lists of able dancers have more than 700 million names in all, so that the search's numbers stay in range.

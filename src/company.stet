@@ -3,7 +3,7 @@ import json { Json }
 import unicode
 
 pub type Name = Text
-  where not it.is_blank(), "can't be blank",
+  where not legible(it).is_empty(), "can't be blank",
     not it.chars.any(c => c.is_unsafe_to_print()), "can't have control characters"
 
 // The upper bound keeps any price that's made from two of these within a Decimal.
@@ -77,8 +77,18 @@ fn PieceEntry.check_names(self, dancers: [Name]) {
 fn first_repeat(names: [Name]) -> Text? {
   var seen = Set<Text>()
   for name in names {
-    if not seen.add(unicode.name_key(name)) { return name }
+    if not seen.add(unicode.name_key(legible(name))) { return name }
   }
 
   none
+}
+
+// What a reader sees of a name: its visible characters, with one space between words.
+fn legible(name: Str) -> Text {
+  var visible = ""
+  for char in name.chars {
+    if not unicode.is_default_ignorable(char) { visible.push_char(char) }
+  }
+
+  unicode.words(visible).join(" ")
 }
