@@ -61,5 +61,36 @@ def odd_price(shown):
 
 
 build()
-expect_hours("4.5", "4.50")
-expect_refusal(odd_price("0.125"), price="Decimal('0.125')")
+
+# A price is taken exactly or refused, whatever kind of number it is. It's never rounded.
+for kind in ["float", "Decimal", "Fraction"]:
+    for hours in ["0.00", "0.07", "0.29", "4.50", "999999.99", "1000000.00"]:
+        expect_hours(f"{kind}('{hours}')", hours)
+    for hours in ["-0.01", "1000000.01", "1e30"]:
+        message = "Sam's price for Lead isn't from 0 to a million hours"
+        expect_refusal(message, price=f"{kind}('{hours}')")
+
+expect_hours("4", "4.00")
+expect_hours("Decimal('4.500')", "4.50")
+for price, shown in {
+    "Decimal('0.125')": "0.125",
+    "Decimal('1.00000000000000000000000000000001')": "1.00000000000000000000000000000001",
+    "0.1 + 0.2": "0.30000000000000004",
+    "Fraction(1, 3)": "1/3",
+    "float('inf')": "inf",
+    "Decimal('NaN')": "NaN",
+    "None": "None",
+    "True": "True",
+    "[4]": "[4]",
+    "'soon'": "soon",
+}.items():
+    expect_refusal(odd_price(shown), price=price)
+
+for name in ["7", "False", "('Sam', 2)", "b'Sam'"]:
+    expect_refusal(f"the old module listed {name}, who isn't in the company", able=name)
+    message = f"the old module gave Lead to {name}, who isn't both able and spare"
+    expect_refusal(message, understudy=name)
+
+expect_refusal("ZeroDivisionError: division by zero", price="1 / 0")
+expect_refusal("the old module quit: nobody is free", understudy="sys.exit('nobody is free')")
+expect_refusal("the old module quit: 0", price="sys.exit(0)")
