@@ -57,7 +57,7 @@ It's JSON, with a list of `dancers` and a list of `pieces`, each of which has a 
 
 A price is minutes times pace, half as much again if the learner's mode isn't the usual dancer's, rounded up to a quarter hour.
 
-Those rules are in legacy/understudies.py, which is **a stand-in, since the company's module wasn't supplied.** To use the real one, list it in requirements.txt, call it from src/legacy.py, and build again.
+Those rules are in legacy/understudies.py, which is **a stand-in, since the company's module wasn't supplied.** To use the real one, list it in requirements.txt, call it from src/legacy.py, and build again. Its prices may be any kind of Python number. One that prints with more than two decimal places, as `0.1 + 0.2` does, is refused and never rounded.
 
 ## How it plans
 For each piece, it finds the cheapest lessons that cover every absence that can be covered. If those would make the old cover dearer, it plans the old cover first, and adds the rest around it. That second plan isn't always the cheapest one that keeps the rules.

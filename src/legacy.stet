@@ -8,21 +8,27 @@ pub data Listing { able: Map<Text, Hours>, understudy: Text? }
 
 pub port OldModule {
   // Returns a listing for each of the piece's parts, in order.
-  list_parts(dancers: [Dancer], piece: PieceEntry) readonly -> List<Listing> fails glue.LibraryError
+  list_parts(dancers: [Dancer], piece: PieceEntry) readonly -> List<Listing>
+    fails glue.LibraryError | BadListing
 }
 
 pub type BadListing =
+  | quit(reason: Text)
   | wrong_count
   | stranger(dancer: Text)
   | bad_price(dancer: Text, part: Text)
+  | odd_price(dancer: Text, part: Text, price: Text)
   | bad_understudy(dancer: Text, part: Text)
 
 pub BadListing is Shown {
   fn text(self) -> Text {
     match self {
+      :quit(reason) => "the old module quit: {reason}"
       :wrong_count => "the old module listed the wrong number of parts"
       :stranger(dancer) => "the old module listed {dancer}, who isn't in the company"
       :bad_price(dancer, part) => "{dancer}'s price for {part} isn't from 0 to a million hours"
+      :odd_price(dancer, part, price) => "{dancer}'s price for {part} is {price}, "
+        + "which isn't a number with at most two decimal places"
       :bad_understudy(dancer, part) =>
         "the old module gave {part} to {dancer}, who isn't both able and spare"
     }
