@@ -71,7 +71,8 @@ Each of these is about one piece, as the old module lists and prices it.
 - The new plan covers every absence that the old plan covered, and the lessons for those take no more hours than the old plan did.
 - It leaves an absence uncovered only if the piece couldn't go on even with everyone knowing every part that they're able to perform.
 - Each of its lessons is either needed for the old cover, or covers an absence that the old plan missed. So with no new cover, there are no extra hours.
-- It takes the fewest hours of any plan that covers as much with one learner for each part, unless the cheapest plan that was found would make the old cover dearer. Another plan that ties with that one isn't tried.
+- It takes the fewest hours of any plan that covers as much with one learner for each part, unless one of those cheapest plans would make the old cover dearer. Then it may take more hours than the rules call for.
+- Either way, its lessons for new cover are the cheapest that go with its lessons for the old cover.
 - Planning always finishes with such a plan, and never crashes, given enough memory. It still checks the old cover and its hours on every run, but only to choose between its two plans, since the second always passes.
 
 **Where the proofs stop.** They begin when the Python's answer has been accepted. They end with the plans, the recastings, the reason for each gap, and what a piece adds to each plan's total hours, its count of absences and the dancers that it can't do without.

@@ -65,6 +65,15 @@ spec fn is_cheapest(piece: Piece, plan: Plan) -> Bool {
   }
 }
 
+// No plan that has all of `base`'s lessons covers as much in fewer hours.
+spec fn is_cheapest_around(piece: Piece, plan: Plan, base: Plan) -> Bool {
+  every other: Plan {
+    if other.fits(piece) and is_part_of(base, other) and covers_as_much(piece, other, plan) {
+      plan.units() <= other.units()
+    }
+  }
+}
+
 spec fn is_part_of(part: Plan, whole: Plan) -> Bool {
   part.lessons.size == whole.lessons.size
     and every at, lesson in part.lessons { lesson is none or lesson == whole.lessons[at] }
@@ -90,6 +99,9 @@ pub fn propose(piece: Piece, old_plan: Plan) -> Proposal {
   claim is_cheapest(piece, result.new_plan) or any cheapest: Plan {
     is_cheapest(piece, cheapest) and not keeps_old_cover(piece, cheapest, old_plan)
   }
+
+  // Even then, the new cover costs no more than it has to, given the lessons for the old.
+  claim is_cheapest_around(piece, result.new_plan, result.core)
 
   // The cheapest plan of all may send an old absence through a costly lesson that only a new
   // absence needs, and so make the old one dearer.
@@ -173,6 +185,11 @@ fn lessons_for(piece: Piece, plan: Plan, absences: Set<Size>) -> Plan {
 fn old_absences_first(piece: Piece, old_plan: Plan) -> Plan {
   proved require old_plan.fits(piece), old_plan.has_only_spares(piece)
   claim is_complete(piece, result) and keeps_old_cover(piece, result, old_plan)
+  claim every core: Plan {
+    if is_part_of(core, result) and covers_as_much(piece, core, old_plan) {
+      is_cheapest_around(piece, result, core)
+    }
+  }
 
   old_absences = covered_absences(piece, old_plan)
   prove every at, lesson in old_plan.lessons { lesson is none or old_absences.has(at) } by {
