@@ -37,7 +37,7 @@ The [report](examples/report.txt) has a section like this for each piece, and th
 
 An absence is one dancer missing from one piece. The old cover is the absences that the old plan covered. If time runs short, drop the lessons marked "for new cover", since the rest keep all of the old cover.
 
-The exit code is 0 for a report, even one with gaps, 1 for a mistake in the file or in the old module's answer, 2 for a wrong command line or an unreadable file, and 3 if output was lost.
+The exit code is 0 for a report, even one with gaps, 1 for a mistake in the file or in the old module's answer, 2 for a wrong command line or an unreadable file, and 3 if output was lost. If Python itself crashes, it's 101.
 
 ## The company file
 It's JSON, with a list of `dancers` and a list of `pieces`, each of which has a `name` and `parts`. See [the example](examples/company.json).
@@ -67,21 +67,21 @@ Each of these is about one piece, as the old module lists and prices it.
 
 **Proved**
 - A recasting fills every part with someone who is there, is listed as able to perform it, and either usually does or learns it in that plan. Nobody has two parts in it, and nobody moves who needn't. One is found whenever the plan allows it.
-- The lists, the prices and the old plan are just those that the Python returned. Both plans teach parts only to dancers who are listed as able, at the listed prices.
+- The lists, the prices and the old plan are just those that src/legacy.py returned. Both plans teach parts only to dancers who are listed as able, at the listed prices.
 - The new plan covers every absence that the old plan covered, and the lessons for those take no more hours than the old plan did.
 - It leaves an absence uncovered only if the piece couldn't go on even with everyone knowing every part that they're able to perform.
 - Each of its lessons is either needed for the old cover, or covers an absence that the old plan missed. So with no new cover, there are no extra hours.
-- It takes the fewest hours of any plan that covers as much with one learner for each part, unless one of those cheapest plans would make the old cover dearer. Then it may take more hours than the rules call for.
+- It takes the fewest hours of any plan that covers as much with one learner for each part, unless one of those cheapest plans would make the old cover dearer. Then there may be a cheaper plan that keeps the rules.
 - Either way, its lessons for new cover are the cheapest that go with its lessons for the old cover.
 - Planning always finishes with such a plan, and never crashes, given enough memory. It still checks the old cover and its hours on every run, but only to choose between its two plans, since the second always passes.
 
-**Where the proofs stop.** They begin when the Python's answer has been accepted. They end with the plans, the recastings, the reason for each gap, and what a piece adds to each plan's total hours, its count of absences and the dancers that it can't do without.
+**Where the proofs stop.** They begin when the Python's answer has been accepted, and take two different names to be two people. They end with the plans, the recastings, the reason for each gap, and what a piece adds to each plan's total hours, its count of absences and the dancers that it can't do without.
 
 **Only tested**
-- Reading the file, the Python module's rules, and that a valid file and a valid answer are accepted.
+- Reading the file, which includes catching a name that's entered twice. The Python module's rules, converting its answer, and that a valid file and a valid answer are accepted.
 - The rest of the report: adding up the pieces, the "for new cover" marks, and printing. test/audit.py works out the prices and the old plan afresh from the company, and checks every line of the reports on a thousand generated pieces.
 - That a second learner for a part would never save hours, by trying every set of lessons on small pieces, and that spare dancers win ties.
 
-A piece with 998 parts, which the audit also checks, takes about two seconds. Nothing checks that time.
+A piece with 998 parts, which the audit also checks, takes a few seconds. One of that size with very long chains takes 10 to 15. Nothing checks those times.
 
 The claims about a plan are at the top of src/planner.stet, and those about a recasting are in src/recasting.stet. Their lemmas are in src/proofs/.
