@@ -14,7 +14,7 @@ pub data Dancer {
   name: Name,
   mode: Mode,
   hours_per_minute: Positive = 1,  // the rehearsal that they need for each minute of a new part
-  skills: List<Text> = [],
+  skills: List<Name> = [],
 }
 
 pub data PartEntry {
@@ -22,7 +22,7 @@ pub data PartEntry {
   dancer: Name,
   minutes: Positive,
   only: Mode?,
-  needs: List<Text> = [],
+  needs: List<Name> = [],
   known_by: List<Name> = [],
 }
 
@@ -37,6 +37,7 @@ pub type Mistake =
   | repeated_piece(Text)
   | repeated_part(piece: Text, part: Text)
   | unknown_dancer(piece: Text, dancer: Text)
+  | two_spellings(earlier: Text, later: Text)
 
 pub Mistake is Shown {
   fn text(self) -> Text {
@@ -45,6 +46,7 @@ pub Mistake is Shown {
       :repeated_piece(name) => "two pieces are named {name}"
       :repeated_part(piece, part) => "{piece}: two parts are named {part}"
       :unknown_dancer(piece, dancer) => "{piece}: no dancer is named \"{dancer}\""
+      :two_spellings(earlier, later) => "the skill \"{earlier}\" is also spelled \"{later}\""
     }
   }
 }
@@ -58,7 +60,13 @@ pub fn Company.parse(source: [u8]) -> Company {
   }
 
   for piece in company.pieces { piece.check_names(dancers) }
+  check_spellings(company.dancers.flat_map(dancer => dancer.skills) + company.needs())
   company
+}
+
+// The skills that the parts of all the pieces need, in the file's order and with any repeats.
+pub fn Company.needs(self) -> List<Name> {
+  @pieces.flat_map(piece => piece.parts.flat_map(part => part.needs))
 }
 
 fn PieceEntry.check_names(self, dancers: [Name]) {
@@ -73,15 +81,27 @@ fn PieceEntry.check_names(self, dancers: [Name]) {
   }
 }
 
+// The old module matches skills exactly, so it would take a second spelling for another skill.
+fn check_spellings(skills: [Name]) {
+  var spellings = Map<Text, Text>()
+  for skill in skills {
+    earlier = spellings.get_or_insert(reading(skill), skill)
+    if earlier != skill { fail Mistake.two_spellings(earlier, skill) }
+  }
+}
+
 // Names are compared loosely, since a dancer who's entered twice would count as her own spare.
 fn first_repeat(names: [Name]) -> Text? {
   var seen = Set<Text>()
   for name in names {
-    if not seen.add(unicode.name_key(legible(name))) { return name }
+    if not seen.add(reading(name)) { return name }
   }
 
   none
 }
+
+// Two names have the same reading if they differ only in case, spacing or invisible characters.
+fn reading(name: Str) -> Text { unicode.name_key(legible(name)) }
 
 // What a reader sees of a name: its visible characters, with one space between words.
 fn legible(name: Str) -> Text {

@@ -109,3 +109,59 @@ test "values are checked as they're read" {
   expect complaint("Lead", " ") == `"pieces[1].parts[0].name": can't be blank`
   expect complaint("Lead", `a\nb`) == `"pieces[1].parts[0].name": can't have control characters`
 }
+
+// Puts two skills in any of four lists, which may be the same one. Lists 0 and 1 are the dancers',
+// which are read first though they're written last, and 2 and 3 are in different pieces.
+fn complaint_about_skills(first: Str, first_list: Size, second: Str, second_list: Size) -> Text {
+  var lists = List<Text>.filled(4, `"tap"`)
+  lists[first_list] += ", \"{first}\""
+  lists[second_list] += ", \"{second}\""
+  source = """
+    \{"pieces": [
+      \{"name": "Dusk", "parts": [
+        \{"name": "Moth", "dancer": "Ann", "minutes": 1, "needs": [{lists[2]}]}]},
+      \{"name": "Dawn", "parts": [
+        \{"name": "Sun", "dancer": "Ann", "minutes": 1},
+        \{"name": "Lark", "dancer": "Bo", "minutes": 1, "needs": [{lists[3]}]}]}],
+     "dancers": [
+      \{"name": "Ann", "mode": "standing", "skills": [{lists[0]}]},
+      \{"name": "Bo", "mode": "standing", "skills": [{lists[1]}]}]}
+    """
+
+  complaint(sample, source)
+}
+
+test "a skill's second spelling is refused wherever it is, and the earlier one is named first" {
+  first_list = each(0..4)
+  expect complaint_about_skills("tilts", first_list, "Tilts", each(first_list..4))
+    == `the skill "tilts" is also spelled "Tilts"`
+}
+
+test "skills that read the same are never taken for two" (seed: u64) {
+  var rng = random.new(seed)
+  skill = each("lifts", "pas de côté", "علی رضا")
+  first = retyped(edit rng, skill)
+  second = retyped(edit rng, skill)
+  first_list = rng.below(4)
+  expect complaint_about_skills(first, first_list, second, first_list + rng.below(4 - first_list))
+    == if first == second {
+      "accepted"
+    } else {
+      "the skill \"{first}\" is also spelled \"{second}\""
+    }
+}
+
+test "a skill may be repeated exactly, be close to another, or read like a name" {
+  second = each("Floor  work", "floorwork", "floor works", "ann", "moth")
+  expect complaint_about_skills("Floor  work", each(0..4), second, each(0..4)) == "accepted"
+}
+
+test "a skill can't be blank or have control characters" {
+  (list, place) = each((1, "dancers[1].skills[2]"), (3, "pieces[1].parts[1].needs[2]"))
+  for blank in ["", " ", "\u{200b}"] {
+    expect complaint_about_skills("tap", list, blank, list) == "\"{place}\": can't be blank"
+  }
+
+  expect complaint_about_skills("tap", list, `a\nb`, list)
+    == "\"{place}\": can't have control characters"
+}

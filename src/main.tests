@@ -123,3 +123,28 @@ test "a wrong answer from the old module is explained, and no report is printed"
   expect run_on(longest_solo(pace: "1")) == 1 and Stdout.out == ""
   expect Log.lines == ["understudies: in: Solo: the old module {messages[at]}"]
 }
+
+test "a skill that's spelled in two ways is refused" {
+  expect refusal(`0.75, "skills": ["tilts"]`, `0.75, "skills": ["Tilts"]`)
+    == `understudies: in: the skill "tilts" is also spelled "Tilts"`
+}
+
+// A solo that needs floor work, and a spare dancer with these skills.
+fn floor_solo(skills: Str) -> Text {
+  """
+    \{"dancers": [\{"name": "Ann", "mode": "standing", "skills": ["floor work"]},
+                 \{"name": "Bo", "mode": "wheelchair", "skills": [{skills}]}],
+     "pieces": [\{"name": "Solo", "parts": [
+       \{"name": "Moth", "dancer": "Ann", "minutes": 4, "needs": ["floor work"]}]}]}
+    """
+}
+
+test "a skill with a hidden difference, or a blank one, is refused" {
+  (skills, message) = each(
+    (`"floor\u200b  work"`, "the skill \"floor work\" is also spelled \"floor\u{200b}  work\""),
+    (`"floor work", " "`, "\"dancers[1].skills[1]\": can't be blank"),
+  )
+
+  expect run_on(floor_solo(skills)) == 1 and Stdout.out == ""
+  expect Log.lines == ["understudies: in: {message}"]
+}
