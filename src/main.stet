@@ -32,7 +32,7 @@ fn run(options: Options) {
     planner.propose(piece, old_plan)
   })
 
-  io.with_stdout(add => add(report.render(proposals))) catch e {
+  io.with_stdout(add => add(report.render(company, proposals))) catch e {
     fail Failure { exit_code: 3, message: "the output is incomplete: {e}" }
   }
 }

@@ -20,6 +20,8 @@ fn refusal(before: Str, after: Str) -> Text {
   Log.lines.join("\n")
 }
 
+fn worth_checking(lines: [Str]) -> Text { "\n== Worth checking ==\n{lines.join("\n")}\n" }
+
 test "the example's report" { expect run_on(example) == 0 and Stdout.out == example_report }
 
 test "a gap is explained when the able dancers are all needed where they are" {
@@ -29,7 +31,10 @@ test "a gap is explained when the able dancers are all needed where they are" {
 
 test "the report says when every absence is covered" {
   expect run_on(example.replace(`, "needs": ["signing"]`, "")) == 0
-  expect Stdout.out.ends_with("without Amara.\nThe new plan covers any one dancer's absence.\n")
+  expect Stdout.out.ends_with(
+    "without Amara.\nThe new plan covers any one dancer's absence.\n"
+      + worth_checking([`No part needs the skill "signing" (Dev).`])
+  )
 }
 
 test "an empty company has nothing to cover" {
@@ -147,4 +152,99 @@ test "a skill with a hidden difference, or a blank one, is refused" {
 
   expect run_on(floor_solo(skills)) == 1 and Stdout.out == ""
   expect Log.lines == ["understudies: in: {message}"]
+}
+
+test "a mistyped skill is pointed out, and the plan still goes by what was typed" {
+  expect run_on(example.replace(`0.5, "skills": ["lifts"]`, `0.5, "skills": ["lift"]`)) == 0
+  expect Stdout.out == """
+    == Estuary ==
+    Part   Dancer  Old learner  Hours  New learner  Hours
+    Tide   Amara   -                -  Bo            6.00  for new cover
+    Eddy   Bo      Esme          5.00  Cleo          3.00
+    Reed   Cleo    Finn          4.50  Dev           3.00
+    Heron  Dev     Finn         15.00  Finn         15.00
+
+    Away   Old plan          New plan
+    Amara  NO COVER          Bo moves to Tide, Cleo moves to Eddy, Dev moves to Reed, Finn takes Heron
+    Bo     Esme takes Eddy   Cleo moves to Eddy, Dev moves to Reed, Finn takes Heron
+    Cleo   Finn takes Reed   Dev moves to Reed, Finn takes Heron
+    Dev    Finn takes Heron  Finn takes Heron
+
+    == Night Shift ==
+    Part    Dancer  Old learner  Hours  New learner  Hours
+    Porter  Esme    Bo            4.50  Bo            4.50
+    Baker   Finn    Cleo          0.00  Cleo          0.00
+    Radio   Dev     -                -  -                -
+
+    Away  Old plan          New plan
+    Esme  Bo takes Porter   Bo takes Porter
+    Finn  Cleo takes Baker  Cleo takes Baker
+    Dev   NO COVER          NO COVER: nobody else is able
+
+    == All pieces ==
+                             Old plan  New plan
+    Absences covered, of 7          5         6
+    Hours for the old cover     29.00     25.50
+    Hours for new cover             -      6.00
+    Hours in all                29.00     31.50
+
+    The old plan can't do without Amara, Dev.
+    The new plan can't do without Dev.
+
+    == Worth checking ==
+    No part needs the skill "lift" (Cleo).
+
+    """
+}
+
+test "nothing is pointed out when each skill is needed in some piece" {
+  company = """
+    \{"dancers": [\{"name": "Ann", "mode": "standing", "skills": ["lifts", "lifts"]},
+                 \{"name": "Bo", "mode": "wheelchair", "skills": ["lifts", "tilts"]}],
+     "pieces": [
+      \{"name": "Dusk", "parts": [
+        \{"name": "Moth", "dancer": "Ann", "minutes": 4, "needs": ["lifts"],
+         "known_by": ["Ann", "Bo"]}]},
+      \{"name": "Dawn", "parts": [
+        \{"name": "Lark", "dancer": "Bo", "minutes": 5, "needs": ["tilts"]}]}]}
+    """
+
+  expect run_on(company) == 0
+  expect Stdout.out == """
+    == Dusk ==
+    Part  Dancer  Old learner  Hours  New learner  Hours
+    Moth  Ann     Bo            0.00  Bo            0.00
+
+    Away  Old plan       New plan
+    Ann   Bo takes Moth  Bo takes Moth
+
+    == Dawn ==
+    Part  Dancer  Old learner  Hours  New learner  Hours
+    Lark  Bo      -                -  -                -
+
+    Away  Old plan  New plan
+    Bo    NO COVER  NO COVER: nobody else is able
+
+    == All pieces ==
+                             Old plan  New plan
+    Absences covered, of 2          1         1
+    Hours for the old cover      0.00      0.00
+    Hours for new cover             -      0.00
+    Hours in all                 0.00      0.00
+
+    The old plan can't do without Bo.
+    The new plan can't do without Bo.
+
+    """
+}
+
+test "with no pieces, no skill is needed" {
+  dancers = `{"name": "Zoe", "mode": "standing", "skills": ["tap", "aerial", "tap"]},`
+    + `{"name": "Al", "mode": "standing", "skills": ["mime", "tap"]}`
+  expect run_on(`{"pieces": [], "dancers": [` + dancers + "]}") == 0
+  expect Stdout.out.ends_with(worth_checking([
+    `No part needs the skill "tap" (Zoe, Al).`,
+    `No part needs the skill "aerial" (Zoe).`,
+    `No part needs the skill "mime" (Al).`,
+  ]))
 }

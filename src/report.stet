@@ -1,11 +1,15 @@
 // Sets the old and the new plans side by side, and tries every absence against both.
 import unicode
 import ./casting { Hours, Lesson, Piece, Plan }
+import ./company { Company }
 import ./planner { Proposal }
 import ./recasting { Moves, could_be_covered, is_covered, recast }
+import ./slips
 
-pub fn render(proposals: [Proposal]) -> Text {
-  (proposals.map(piece_section) + [totals_section(proposals)]).join("\n")
+pub fn render(company: Company, proposals: [Proposal]) -> Text {
+  var sections = proposals.map(piece_section) + [totals_section(proposals)]
+  if slips_section(company) is some(section) { sections.push(section) }
+  sections.join("\n")
 }
 
 fn piece_section(proposal: Proposal) -> Text {
@@ -121,4 +125,13 @@ fn totals_section(proposals: [Proposal]) -> Text {
     The new plan {after.verdict()}.
 
     """
+}
+
+fn slips_section(company: Company) -> Text? {
+  lines = slips.unneeded_skills(company).map((skill, dancers) => {
+    "No part needs the skill \"{skill}\" ({dancers.keys().join(", ")}).\n"
+  })
+
+  if lines.is_empty() { return none }
+  "== Worth checking ==\n{lines.join("")}"
 }

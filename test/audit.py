@@ -164,12 +164,25 @@ def verdict(plan_name, gaps):
     return f"The {plan_name} plan can't do without {', '.join(dict.fromkeys(gaps))}.\n"
 
 
+def worth_checking(company):
+    """Returns the report's last section, which is empty if there's nothing to point out."""
+    lines = []
+    parts = [part for piece in company["pieces"] for part in piece["parts"]]
+    for skill in dict.fromkeys(skill for dancer in company["dancers"] for skill in dancer["skills"]):
+        if not any(skill in part["needs"] for part in parts):
+            names = [dancer["name"] for dancer in company["dancers"] if skill in dancer["skills"]]
+            lines.append(f'No part needs the skill "{skill}" ({", ".join(names)}).\n')
+    return "\n== Worth checking ==\n" + "".join(lines) if lines else ""
+
+
 def audit(company):
     """Checks every line of a company's report, and returns the report."""
     with open("company.json", "w") as file:
         json.dump(company, file)
     report = subprocess.check_output([os.environ["PROGRAM"], "company.json"], text=True)
-    *tables, totals_table, verdicts = report.split("\n\n")
+    ending = worth_checking(company)
+    assert report.endswith(ending), f"expected the report to end with {ending}"
+    *tables, totals_table, verdicts = report.removesuffix(ending).split("\n\n")
 
     dancers = {dancer["name"]: dancer for dancer in company["dancers"]}
     totals, old_gaps, new_gaps = Counter(), [], []
@@ -204,6 +217,7 @@ for phrase in [
     "  for new cover",
     "nobody else is able",
     "nobody able can be freed",
+    "No part needs the skill",
     *(f"The {plan} plan {verb}" for plan in ("old", "new") for verb in ("covers", "can't")),
 ]:
     assert any(phrase in report for report in reports), f"no report had {phrase!r} to check"
