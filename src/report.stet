@@ -6,9 +6,10 @@ import ./planner { Proposal }
 import ./recasting { Moves, could_be_covered, is_covered, recast }
 import ./slips
 
+// There's a proposal for each of the company's pieces, in order.
 pub fn render(company: Company, proposals: [Proposal]) -> Text {
   var sections = proposals.map(piece_section) + [totals_section(proposals)]
-  if slips_section(company) is some(section) { sections.push(section) }
+  if slips_section(company, proposals) is some(section) { sections.push(section) }
   sections.join("\n")
 }
 
@@ -127,11 +128,18 @@ fn totals_section(proposals: [Proposal]) -> Text {
     """
 }
 
-fn slips_section(company: Company) -> Text? {
-  lines = slips.unneeded_skills(company).map((skill, dancers) => {
-    "No part needs the skill \"{skill}\" ({dancers.keys().join(", ")}).\n"
-  })
+fn slips_section(company: Company, proposals: [Proposal]) -> Text? {
+  var lines = Set<Text>()  // A dancer may be in one `known_by` twice, but gets one line.
+  for skill, dancers in slips.unneeded_skills(company) {
+    lines.add("No part needs the skill \"{skill}\" ({dancers.keys().join(", ")}).")
+  }
+
+  for at, entry in company.pieces {
+    for (part, dancer) in slips.known_but_not_able(entry, proposals[at].piece) {
+      lines.add("{entry.name}: {dancer} knows {part}, but isn't listed as able to perform it.")
+    }
+  }
 
   if lines.is_empty() { return none }
-  "== Worth checking ==\n{lines.join("")}"
+  "== Worth checking ==\n{lines.keys().join("\n")}\n"
 }

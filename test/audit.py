@@ -172,6 +172,14 @@ def worth_checking(company):
         if not any(skill in part["needs"] for part in parts):
             names = [dancer["name"] for dancer in company["dancers"] if skill in dancer["skills"]]
             lines.append(f'No part needs the skill "{skill}" ({", ".join(names)}).\n')
+    dancers = {dancer["name"]: dancer for dancer in company["dancers"]}
+    for piece in company["pieces"]:
+        for part in piece["parts"]:
+            lines += [
+                f"{piece['name']}: {name} knows {part['name']}, but isn't listed as able to perform it.\n"
+                for name in dict.fromkeys(part["known_by"])
+                if not is_able(dancers[name], part)
+            ]
     return "\n== Worth checking ==\n" + "".join(lines) if lines else ""
 
 
@@ -212,12 +220,21 @@ audit(generate(rng, 1000, [998]))  # far larger than any real company
 # With a hundred pieces, neither plan can do without anyone. Only a small company tells them apart.
 reports += [audit(generate(rng, 12, [size, size])) for size in range(1, 11)]
 
+# Here many dancers know each part, and some are in its list twice.
+for size in range(1, 11):
+    company = generate(rng, 12, [size, size])
+    for piece in company["pieces"]:
+        for part in piece["parts"]:
+            part["known_by"] = [dancer["name"] for dancer in rng.choices(company["dancers"], k=6)]
+    reports.append(audit(company))
+
 for phrase in [
     "moves to",
     "  for new cover",
     "nobody else is able",
     "nobody able can be freed",
     "No part needs the skill",
+    "but isn't listed as able",
     *(f"The {plan} plan {verb}" for plan in ("old", "new") for verb in ("covers", "can't")),
 ]:
     assert any(phrase in report for report in reports), f"no report had {phrase!r} to check"
