@@ -51,7 +51,26 @@ pub Mistake is Shown {
   }
 }
 
+pub spec fn Company.is_needed(self, skill: Name) -> Bool {
+  any piece in @pieces {
+    any part in piece.parts { part.needs.has(skill) }
+  }
+}
+
+spec fn Company.spells(self, skill: Name) -> Bool {
+  @is_needed(skill) or any dancer in @dancers { dancer.skills.has(skill) }
+}
+
 pub fn Company.parse(source: [u8]) -> Company {
+  // No skill is spelled in two ways that read the same, anywhere in the file.
+  claim if succeeds {
+    every one: Name, other: Name {
+      if result.spells(one) and result.spells(other) and reading(one) == reading(other) {
+        one == other
+      }
+    }
+  }
+
   company = json.decode_strict<Company>(source)
   dancers = company.dancers.map(dancer => dancer.name)
   if first_repeat(dancers) is some(name) { fail Mistake.repeated_dancer(name) }
@@ -66,6 +85,8 @@ pub fn Company.parse(source: [u8]) -> Company {
 
 // The skills that the parts of all the pieces need, in the file's order and with any repeats.
 pub fn Company.needs(self) -> List<Name> {
+  claim every skill: Name { result.has(skill) == @is_needed(skill) }
+
   @pieces.flat_map(piece => piece.parts.flat_map(part => part.needs))
 }
 
@@ -83,8 +104,17 @@ fn PieceEntry.check_names(self, dancers: [Name]) {
 
 // The old module matches skills exactly, so it would take a second spelling for another skill.
 fn check_spellings(skills: [Name]) {
-  var spellings = Map<Text, Text>()
-  for skill in skills {
+  claim succeeds == every one in skills {
+    every other in skills {
+      if reading(one) == reading(other) { one == other }
+    }
+  }
+
+  var spellings = Map<Text, Name>()
+  for at, skill in skills {
+    invariant every seen in skills[..at] { spellings.get(reading(seen)) == seen }
+    invariant every key, seen in spellings { skills[..at].has(seen) and reading(seen) == key }
+
     earlier = spellings.get_or_insert(reading(skill), skill)
     if earlier != skill { fail Mistake.two_spellings(earlier, skill) }
   }
