@@ -57,15 +57,26 @@ It's JSON, with a list of `dancers` and a list of `pieces`, each of which has a 
 
 A price is minutes times pace, half as much again if the learner's mode isn't the usual dancer's, rounded up to a quarter hour.
 
-Those rules are in legacy/understudies.py, which is **a stand-in, since the company's module wasn't supplied.** To use the real one, list it in requirements.txt, call it from src/legacy.py, and build again. Its prices may be any kind of Python number. One that prints with more than two decimal places, as `0.1 + 0.2` does, is refused and never rounded.
+Those rules are in legacy/understudies.py, which is a stand-in for the old module, and is the one to use. To use another, list it in requirements.txt, call it from src/legacy.py, and build again. Its prices may be any kind of Python number. One that prints with more than two decimal places, as `0.1 + 0.2` does, is refused and never rounded.
+
+## Slips in the file
+Skills keep the rules for names. The file is refused if one is blank or has control characters, or if two differ only in case, spacing or invisible characters, as "tilts" and "Tilts" do.
+
+What may or may not be a slip is pointed out at the end of the report, and the exit code stays 0:
+
+    == Worth checking ==
+    No part needs the skill "lift" (Cleo, Finn).
+    Night Shift: Cleo knows Radio, but isn't listed as able to perform it.
+
+The plans still go by the file as it's written. The command makes no guess at what was meant, and knowing a part never makes anyone able to perform it.
+
+**A skill that's left out, or mistaken for another that some part needs, goes unnoticed.**
 
 ## How it plans
 For each piece, it finds the cheapest lessons that cover every absence that can be covered. If those would make the old cover dearer, it plans the old cover first, and adds the rest around it. That second plan isn't always the cheapest one that keeps the rules.
 
 ## What's sure
-Each of these is about one piece, as the old module lists and prices it.
-
-**Proved**
+**Proved of each piece,** as the old module lists and prices it
 - A recasting fills every part with someone who is there, is listed as able to perform it, and either usually does or learns it in that plan. Nobody has two parts in it, and nobody moves who needn't. One is found whenever the plan allows it.
 - The lists, the prices and the old plan are just those that src/legacy.py returned. Both plans teach parts only to dancers who are listed as able, at the listed prices.
 - The new plan covers every absence that the old plan covered, and the lessons for those take no more hours than the old plan did.
@@ -75,13 +86,18 @@ Each of these is about one piece, as the old module lists and prices it.
 - Either way, its lessons for new cover are the cheapest that go with its lessons for the old cover.
 - Planning always finishes with such a plan, and never crashes, given enough memory. It still checks the old cover and its hours on every run, but only to choose between its two plans, since the second always passes.
 
-**Where the proofs stop.** They begin when the Python's answer has been accepted, and take two different names to be two people. They end with the plans, the recastings, the reason for each gap, and what a piece adds to each plan's total hours, its count of absences and the dancers that it can't do without.
+**Proved of slips**
+- A file that's accepted never has two spellings of a skill that read the same, among all its dancers and pieces. Telling which spellings read the same is only tested.
+- The skills found to be unneeded are just those that a dancer has and no part of any piece needs, each with just the dancers who have it.
+- In a piece, the dancers found to know a part without being able are just those in its `known_by` who aren't in its list of able dancers. That each piece is checked against the old module's own lists for it is only tested.
+
+**Where the proofs stop.** Those about plans begin when the Python's answer has been accepted, and take two different names to be two people. They end with the plans, the recastings, the reason for each gap, and what a piece adds to each plan's total hours, its count of absences and the dancers that it can't do without.
 
 **Only tested**
-- Reading the file, which includes catching a name that's entered twice. The Python module's rules, converting its answer, and that a valid file and a valid answer are accepted.
-- The rest of the report: adding up the pieces, the "for new cover" marks, and printing. test/audit.py works out the prices and the old plan afresh from the company, and checks every line of the reports on a thousand generated pieces.
+- Reading the file, which includes catching a name that's entered twice, and a blank skill. The Python module's rules, converting its answer, and that a valid file and a valid answer are accepted.
+- The rest of the report: adding up the pieces, the "for new cover" marks, turning the slips that were found into the lines of "Worth checking", in order and once each, and printing. test/audit.py works out the prices and the old plan afresh from the company, and checks every line of the reports on a thousand generated pieces.
 - That a second learner for a part would never save hours, by trying every set of lessons on small pieces, and that spare dancers win ties.
 
 A piece with 998 parts, which the audit also checks, takes a few seconds. One of that size with very long chains takes 10 to 15. Nothing checks those times.
 
-The claims about a plan are at the top of src/planner.stet, and those about a recasting are in src/recasting.stet. Their lemmas are in src/proofs/.
+The claims about a plan are at the top of src/planner.stet, and those about a recasting are in src/recasting.stet. Their lemmas are in src/proofs/. The claims about slips are in src/company.stet and src/slips.stet.
