@@ -7,16 +7,19 @@ None.
 1. Nobody is given a part that they aren't listed as able to perform. Knowing a part never makes anyone able to perform it.
 2. Nobody performs two parts in one piece, though a dancer may learn several.
 3. A recasting fills every part with someone who is there and has learned it.
-4. Every absence that the old plan covered is still covered.
+4. Every absence that the old plan covered is still covered, unless `--hours` is too few for that. The report's "Hours for the old cover" are always enough.
 5. Covering those absences never takes more rehearsal hours than it did, counting every link of their chains. Hours in all may rise, but only for cover that the old plan lacked.
-6. An absence is left uncovered only if no amount of rehearsal could cover it.
+6. An absence is left uncovered only if no amount of rehearsal could cover it, or `--hours` is too few.
 7. A lesson is marked "for new cover" just when the old cover doesn't need it, and then it covers an absence that the old plan missed.
-8. A file that spells one skill in two ways that read the same never gets a report.
+8. A file that spells one skill in two ways that read the same never gets a report or a sheet.
 9. Every skill that no part needs, and every dancer who knows a part but isn't listed as able to perform it, is pointed out, and nothing else is.
+10. On the sheet, each part has its new learner, its old learner or nobody, and a lesson is given only if its whole chain is, even a free one. So every recasting works with the sheet's lessons alone.
+11. The sheet's lessons never take more than `--hours`, and no other such choice that fits does better: by the most old cover, then the most new cover, then the fewest hours, then the fewest lessons that aren't in the new plan. So enough hours give exactly the new plan.
+12. The sheet names the fewest hours that would cover better, by old cover and then new, unless none would.
 
 ## Other rules
 - The stand-in module and the company file are the ones to use.
-- An absence is one dancer missing from one piece, and hours are compared within each piece.
+- An absence is one dancer missing from one piece, and the two plans' hours are compared within each piece. `--hours` is for all the pieces together.
 - The second plan needn't be the very cheapest that keeps the rules. No exact search is wanted.
 - Between plans of equal hours, the search prefers the one with fewer lessons for dancers who are already in the piece. Beyond that, a chain may be of any length.
 - Two dancers, two pieces or two parts of a piece can't have names that differ only in case, spacing or invisible characters. Nor can two skills anywhere in the file, though one may be repeated exactly. A part has to spell its dancers' names exactly.
@@ -28,3 +31,6 @@ None.
 - A part's minutes, a dancer's pace and a lesson's hours have at most two decimal places, and are refused above a million, so that no total can overflow.
 - A piece is refused if its parts' lists of able dancers have more than 700 million names in all, so that the search's numbers stay in range.
 - In the old plan, a tie goes to the dancer who comes first in the file.
+- `--hours` goes by its value, as the file's numbers do, so 14.500 is 14.5 and 1e2 is 100.
+- A chain on the sheet may mix the two plans, as when a new learner moves over and an old one fills in.
+- The hours that would do better are given even if they're over a million, which `--hours` refuses.
