@@ -31,6 +31,6 @@ None.
 - A part's minutes, a dancer's pace and a lesson's hours have at most two decimal places, and are refused above a million, so that no total can overflow.
 - A piece is refused if its parts' lists of able dancers have more than 700 million names in all, so that the search's numbers stay in range.
 - In the old plan, a tie goes to the dancer who comes first in the file.
-- `--hours` goes by its value, as the file's numbers do, so 14.500 is 14.5 and 1e2 is 100.
+- `--hours` goes by its value, as the file's numbers do, so 14.500 is 14.5 and 1e2 is 100. If it's given twice, the last counts.
 - A chain on the sheet may mix the two plans, as when a new learner moves over and an old one fills in.
 - The hours that would do better are given even if they're over a million, which `--hours` refuses.

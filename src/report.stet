@@ -30,7 +30,7 @@ fn lesson_table(proposal: Proposal) -> Text {
   unicode.format_table(rows, [:left, :left, :left, :right, :left, :right])
 }
 
-fn lesson_cells(lesson: Lesson?) -> List<Text> {
+pub fn lesson_cells(lesson: Lesson?) -> List<Text> {
   if lesson is some(given) { [given.dancer, given.hours.text()] } else { ["-", "-"] }
 }
 
@@ -50,7 +50,7 @@ fn absence_table(proposal: Proposal) -> Text {
   unicode.format_table(rows, [])
 }
 
-fn chain_text(piece: Piece, moves: Moves) -> Text {
+pub fn chain_text(piece: Piece, moves: Moves) -> Text {
   steps = moves.map((at, dancer) => {
     verb = if piece.part_of(dancer) is none { "takes" } else { "moves to" }
     "{dancer} {verb} {piece.parts[at].name}"
@@ -60,7 +60,7 @@ fn chain_text(piece: Piece, moves: Moves) -> Text {
 }
 
 // Says why no plan can cover an absence.
-fn obstacle(piece: Piece, absent: Size) -> Str {
+pub fn obstacle(piece: Piece, absent: Size) -> Str {
   proved require absent < piece.parts.size, not could_be_covered(piece, absent)
   claim (result == "nobody else is able")
     == every dancer, _ in piece.parts[absent].able { dancer == piece.parts[absent].dancer }
@@ -73,9 +73,9 @@ fn obstacle(piece: Piece, absent: Size) -> Str {
 }
 
 // One side's results over all the pieces.
-data Totals { hours: Hours = 0, covered: Int = 0, uncovered_dancers: Set<Text> = Set() }
+pub data Totals { hours: Hours = 0, covered: Int = 0, uncovered_dancers: Set<Text> = Set() }
 
-fn Totals.add(edit self, piece: Piece, plan: Plan) {
+pub fn Totals.add(edit self, piece: Piece, plan: Plan) {
   proved require plan.fits(piece)
   claim @hours.units == old @hours.units + plan.units()
   claim @covered
@@ -128,7 +128,7 @@ fn totals_section(proposals: [Proposal]) -> Text {
     """
 }
 
-fn slips_section(company: Company, proposals: [Proposal]) -> Text? {
+pub fn slips_section(company: Company, proposals: [Proposal]) -> Text? {
   var lines = Set<Text>()  // A dancer may be in one `known_by` twice, but gets one line.
   for skill, dancers in slips.unneeded_skills(company) {
     lines.add("No part needs the skill \"{skill}\" ({dancers.keys().join(", ")}).")
