@@ -39,7 +39,13 @@ fn Tally.dominates(self, other: Tally) -> Bool { @hours <= other.hours and not o
 pub data Pick { piece: Size, part: Size, lesson: Lesson }
 
 // A choice is made of earlier ones, which it shares with many others.
-type Picks = nothing | one(Pick) | both(Frozen<Picks>, Frozen<Picks>)
+type Picks = nothing | one(Frozen<Pick>) | both(Frozen<Picks>, Frozen<Picks>)
+
+fn joined(first: Frozen<Picks>, second: Frozen<Picks>) -> Frozen<Picks> {
+  if first is :nothing { return second }
+  if second is :nothing { return first }
+  Frozen.of(:both(first, second))
+}
 
 pub type Choice { pub readonly tally: Tally, picks: Frozen<Picks> }
 
@@ -48,7 +54,7 @@ pub fn Choice.pick_list(self) -> List<Pick> {
   while pending.pop() is some(picks) {
     match picks.value {
       :nothing => {}
-      :one(pick) => found.push(pick)
+      :one(pick) => found.push(pick.value)
       :both(first, second) => pending += [second, first]
     }
   }
@@ -64,12 +70,12 @@ pub fn Frontier.no_lessons() -> Frontier {
 }
 
 pub fn Frontier.one_lesson(take pick: Pick, tally: Tally) -> Frontier {
-  Frontier { choices: [Choice { tally, picks: Frozen.of(:one(pick)) }] }
+  Frontier { choices: [Choice { tally, picks: Frozen.of(:one(Frozen.of(pick))) }] }
 }
 
 // A choice from this frontier, or else one from the other.
 pub fn Frontier.either(self, other: Frontier) -> Frontier {
-  sums = merged(@as_sums(0), other.as_sums(1))
+  sums = other.merged(@merged([], 0), 1)
   choices = sums.map(sum => {
     if sum.first == 0 { @choices[sum.second] } else { other.choices[sum.second] }
   })
@@ -85,37 +91,39 @@ pub fn Frontier.both(self, other: Frontier) -> Frontier {
 // A choice that may yet be dropped, as the positions of what it's made from.
 data Sum { tally: Tally, first: Size, second: Size }
 
-fn Frontier.as_sums(self, first: Size, extra: Tally = Tally {}) -> List<Sum> {
-  List.filled_by(@choices.size, second => {
-    Sum { tally: extra.plus(@choices[second].tally), first, second }
-  })
-}
-
 // This passes over all that it has found once for each choice in `short`.
 fn paired(short: Frontier, long: Frontier) -> Frontier {
   var sums = List<Sum>()
-  for first, choice in short.choices { sums = merged(sums, long.as_sums(first, choice.tally)) }
+  for first, choice in short.choices { sums = long.merged(sums, first, choice.tally) }
 
   choices = sums.map(sum => {
-    picks = Picks.both(short.choices[sum.first].picks, long.choices[sum.second].picks)
-    Choice { tally: sum.tally, picks: Frozen.of(picks) }
+    picks = joined(short.choices[sum.first].picks, long.choices[sum.second].picks)
+    Choice { tally: sum.tally, picks }
   })
 
   Frontier { choices }
 }
 
-// Merges two lists that are in order of hours, and drops what's dominated. A tie goes to `left`.
-fn merged(left: [Sum], right: [Sum]) -> List<Sum> {
-  var kept = List<Sum>(), on_left = 0, on_right = 0
-  while on_left < left.size or on_right < right.size {
-    is_right_next = on_left == left.size
-      or (on_right < right.size and right[on_right].tally.goes_before(left[on_left].tally))
-    next = if is_right_next { right[on_right] } else { left[on_left] }
-    if is_right_next { on_right += 1 } else { on_left += 1 }
-    if kept.last() is not some(last) or not last.tally.dominates(next.tally) { kept.push(next) }
+// Adds `extra` to each choice, and merges those with the earlier sums, which win any tie.
+fn Frontier.merged(self, earlier: [Sum], first: Size, extra: Tally = Tally {}) -> List<Sum> {
+  var sums = List<Sum>(), done: Size = 0
+  for second, choice in @choices {
+    next = Sum { tally: extra.plus(choice.tally), first, second }
+    while done < earlier.size and not next.tally.goes_before(earlier[done].tally) {
+      offer(edit sums, earlier[done])
+      done += 1
+    }
+
+    offer(edit sums, next)
   }
 
-  kept
+  for sum in earlier[done..] { offer(edit sums, sum) }
+  sums
+}
+
+// Sums are offered in order of their hours, so if any dominates the next, the last one does.
+fn offer(edit sums: List<Sum>, next: Sum) {
+  if sums.last() is not some(last) or not last.tally.dominates(next.tally) { sums.push(next) }
 }
 
 fn Tally.goes_before(self, other: Tally) -> Bool {
