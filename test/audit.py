@@ -4,7 +4,10 @@
 The only thing taken from the report is who the new learners are. The prices, the old plan and all
 that follows from them are worked out again from the company, by the rules in README.md. This mustn't
 import the program's Python, or a slip there would be in both.
+
+Likewise, the only thing taken from a sheet is which of those learners it chose.
 """
+import itertools
 import json
 import math
 import os
@@ -108,6 +111,10 @@ class Piece:
             for part, name in moves.items()
         )
 
+    def obstacle(self, part):
+        is_alone = self.able(part) == [self.cast[part]]
+        return "NO COVER: nobody " + ("else is able" if is_alone else "able can be freed")
+
     def lesson_cells(self, plan, part):
         return [plan[part], hours_text(self.price(part, plan[part]))] if part in plan else ["-", "-"]
 
@@ -117,10 +124,14 @@ def expect_table(table, expected):
         assert row == expected_row, f"printed {row}, expected {expected_row}"
 
 
+def new_plan_in(lesson_table):
+    return {row[0]: row[4] for row in rows_of(lesson_table)[2:] if row[4] != "-"}
+
+
 def audit_piece(piece, lesson_table, absence_table):
     """Returns the piece's totals, and the dancers whom the old and the new plans can't do without."""
     old_plan = piece.old_plan()
-    new_plan = {row[0]: row[4] for row in rows_of(lesson_table)[2:] if row[4] != "-"}
+    new_plan = new_plan_in(lesson_table)
     old_chains = {part: piece.chain(old_plan, part) for part in piece.parts}
     new_chains = {part: piece.chain(new_plan, part) for part in piece.parts}
     old_gaps = [piece.cast[part] for part in piece.parts if not old_chains[part]]
@@ -142,9 +153,8 @@ def audit_piece(piece, lesson_table, absence_table):
         after = piece.chain_text(new_chains[part])
         if not after:
             # A gap can't be helped if the uncovered dancers are the only ones who can do their parts.
-            able = piece.able(part)
-            assert set(able) <= set(new_gaps), f"{piece.name}: {part} could be covered"
-            after = "NO COVER: nobody " + ("else is able" if able == [dancer] else "able can be freed")
+            assert set(piece.able(part)) <= set(new_gaps), f"{piece.name}: {part} could be covered"
+            after = piece.obstacle(part)
         absences.append([dancer, piece.chain_text(old_chains[part]) or "NO COVER", after])
 
     expect_table(lesson_table, lessons)
@@ -213,6 +223,135 @@ def audit(company):
     return report
 
 
+def plus(score, other):
+    return tuple(a + b for a, b in zip(score, other))
+
+
+class Sheets:
+    """A company's sheets. A choice's score has the ticket's four aims, and a greater one is better."""
+
+    def __init__(self, company):
+        report = audit(company)
+        self.ending = worth_checking(company)
+        self.dancers = {dancer["name"]: dancer for dancer in company["dancers"]}
+        self.pieces = [
+            (piece, piece.old_plan(), new_plan_in(table))
+            for entry, table in zip(company["pieces"], report.split("\n\n")[::2])
+            for piece in [Piece(self.dancers, entry)]
+        ]
+        self.core_hours = int(100 * Fraction(re.search(r"old cover +\S+ +(\S+)", report)[1]))
+        self.whole = self.total([new for _, _, new in self.pieces])
+
+    @staticmethod
+    def score(piece, old, new, plan):
+        kept = sum(part in old for part in plan)
+        departures = sum(name != new[part] for part, name in plan.items())
+        return kept, len(plan) - kept, -piece.hours(plan), -departures
+
+    def total(self, plans):
+        scores = [self.score(*piece, plan) for piece, plan in zip(self.pieces, plans, strict=True)]
+        return tuple(map(sum, zip(*scores)))
+
+    def best_scores(self):
+        """Tries everything in each piece, and returns the best score for each amount of cover."""
+        totals = [(0, 0, 0, 0)]
+        for piece, old, new in self.pieces:
+            scores = set()
+            for names in itertools.product(*({None, old.get(part), new[part]} for part in new)):
+                plan = {part: name for part, name in zip(new, names) if name}
+                if all(piece.chain(plan, part) for part in plan):
+                    scores.add(self.score(piece, old, new, plan))
+            sums = sorted(plus(total, score) for total in totals for score in scores)
+            totals = list({score[:2]: score for score in sums}.values())
+        return totals
+
+    def audit(self, hours):
+        """Checks a sheet's lines. Returns its score, and the hours that it says would do better."""
+        command = [os.environ["PROGRAM"], "company.json", "--hours", hours_text(hours)]
+        sheet = subprocess.check_output(command, text=True)
+        sheets.append(sheet)
+        assert sheet.endswith(self.ending), f"expected the sheet to end with {self.ending}"
+        *tables, totals = sheet.removesuffix(self.ending).split("\n\n")
+        plans = [self.audit_piece(*piece, tables.pop(0)) for piece in self.pieces]
+
+        learners = []
+        for name in self.dancers:
+            lessons = [
+                (piece.price(part, name), f"{part} ({piece.name})")
+                for (piece, _, _), plan in zip(self.pieces, plans)
+                for part in piece.parts
+                if plan.get(part) == name and piece.price(part, name)
+            ]
+            if lessons:
+                prices, parts = zip(*lessons)
+                learners.append([name, hours_text(sum(prices)), ", ".join(parts)])
+        if learners:
+            expect_table(tables.pop(), [["== Who learns what =="], ["Dancer", "Hours", "Parts"], *learners])
+        assert not tables, tables
+
+        score = self.total(plans)
+        assert -score[2] <= hours, f"{-score[2]} hundredths don't fit in {hours}"
+        expected = (
+            f"== All pieces ==\nHours used: {hours_text(-score[2])} of {hours_text(hours)}\n"
+            f"Old cover kept: {score[0]} of {sum(len(old) for _, old, _ in self.pieces)}\n"
+            f"New cover added: {score[1]} of {self.whole[1]}\n"
+        )
+        better = None
+        if score[:2] != self.whole[:2]:
+            better = int(100 * Fraction(re.search(r"With (\S+)", totals)[1]))
+            expected += f"With {hours_text(better)} hours, it could do better.\n"
+        assert totals == expected, totals
+        return score, better
+
+    @staticmethod
+    def audit_piece(piece, old, new, table):
+        plan = {row[0]: row[2] for row in rows_of(table)[2:] if row[2] != "-"}
+        rows = [[f"== {piece.name} =="], ["Part", "Dancer", "Learner", "Hours", "When away"]]
+        for part, dancer in piece.cast.items():
+            away = piece.chain_text(piece.chain(plan, part))
+            if part in plan:
+                assert away and plan[part] in (old.get(part), new[part]), f"{piece.name}: {part}"
+            else:
+                away = "NO COVER: too few hours" if part in new else piece.obstacle(part)
+            rows.append([part, dancer, *piece.lesson_cells(plan, part), away])
+        expect_table(table, rows)
+        return plan
+
+    def audit_promises(self):
+        """Checks what's promised at any size, without knowing the best choice."""
+        assert self.audit(self.core_hours)[0][0] == self.whole[0], "some old cover was lost"
+        assert self.audit(-self.whole[2]) == (self.whole, None), "this isn't the new plan"
+        score, better = self.audit(self.core_hours // 2)
+        if better is not None:
+            assert self.audit(better - 1)[0] == score and self.audit(better)[0][:2] > score[:2]
+
+
+def hardest_company(rng):
+    """Half of the parts are dear old cover, and half are cheap new cover that only D0 can learn.
+
+    So nearly every count of the one is worth keeping with every count of the other.
+    """
+    skills = [[f"S{n}" for n in range(15, 30)], *[[]] * 14, *([f"S{n}"] for n in range(15, 30)), *[[]] * 10]
+    dancers = [
+        {"name": f"D{n}", "mode": "standing", "hours_per_minute": 2 if n else 1, "skills": skills[n]}
+        for n in range(40)
+    ]
+
+    def part(n):
+        is_dear = 0 < n < 15
+        return {
+            "name": f"P{n}",
+            "dancer": f"D{n}",
+            "minutes": rng.randint(1000, 2000) if is_dear else rng.randint(1, 4) / 4,
+            "only": None,
+            "needs": skills[n] if n else [],
+            "known_by": [],
+        }
+
+    pieces = [{"name": f"Piece {number}", "parts": [part(n) for n in range(30)]} for number in range(20)]
+    return {"dancers": dancers, "pieces": pieces}
+
+
 rng = random.Random(1)
 reports = [audit(generate(rng, 12, [rng.randint(6, 12) for _ in range(100)])) for _ in range(10)]
 audit(generate(rng, 1000, [998]))  # far larger than any real company
@@ -238,3 +377,24 @@ for phrase in [
     *(f"The {plan} plan {verb}" for plan in ("old", "new") for verb in ("covers", "can't")),
 ]:
     assert any(phrase in report for report in reports), f"no report had {phrase!r} to check"
+
+sheets = []
+for _ in range(4):
+    small = Sheets(generate(rng, 9, [rng.randint(5, 8) for _ in range(8)]))
+    small.audit_promises()
+    scores = small.best_scores()
+    for hours in [0, *(rng.randint(0, -small.whole[2]) for _ in range(3))]:
+        best = max(score for score in scores if -score[2] <= hours)
+        better = min((-score[2] for score in scores if score[:2] > best[:2]), default=None)
+        assert small.audit(hours) == (best, better), f"expected {best} and {better} in {hours}"
+
+# The size that has to be quick: forty dancers, in twenty pieces of thirty parts.
+Sheets(generate(rng, 40, [30] * 20)).audit_promises()
+hardest = Sheets(hardest_company(rng))
+before = os.times().children_user
+assert hardest.audit(hardest.core_hours)[0][0] == 300, "some old cover was lost"
+seconds = os.times().children_user - before
+assert seconds < 10, f"the hardest sheet took {seconds} s of the processor"
+
+for phrase in ["moves to", "too few hours", "nobody else is able", "nobody able can", "Worth checking"]:
+    assert any(phrase in sheet for sheet in sheets), f"no sheet had {phrase!r} to check"
