@@ -90,7 +90,7 @@ fn random_proposal(edit rng: random.Rng, size: Size) -> Proposal {
 }
 
 // The model goes by the ticket's words, and tries everything. A greater score is better.
-type Score = (Int, Int, Int, Int)
+type Aims = (Int, Int, Int, Int)
 
 fn has_whole_chain(lessons: [Lesson?], absent: Int) -> Bool {
   var vacant = absent
@@ -103,7 +103,7 @@ fn has_whole_chain(lessons: [Lesson?], absent: Int) -> Bool {
   false
 }
 
-fn score(proposals: [Proposal], plans: [Plan]) -> Score? {
+fn score(proposals: [Proposal], plans: [Plan]) -> Aims? {
   var kept = 0, added = 0, units = 0, departures = 0
   for number, plan in plans {
     for at, lesson in plan.lessons {

@@ -39,3 +39,19 @@ pub proof fn chain_extends(piece: Piece, plan: Plan, absent: Size) {
     }
   }
 }
+
+// And only then.
+pub proof fn chain_shortens(piece: Piece, plan: Plan, absent: Size) {
+  claim if is_covered(piece, plan, absent) {
+    plan.lessons.get(absent) is some(some(lesson))
+      and (piece.part_of(lesson.dancer) is not some(from) or is_covered(piece, plan, from))
+  }
+
+  if plan.lessons.get(absent) is some(some(lesson)) and piece.part_of(lesson.dancer) is some(from) {
+    prove every cast: List<Text> {
+      if can_go_on(piece, plan, absent, cast) { is_covered(piece, plan, from) }
+    } by {
+      prove can_go_on(piece, plan, from, cast.with_item_at(absent, piece.parts[absent].dancer))
+    }
+  }
+}
