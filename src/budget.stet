@@ -40,6 +40,14 @@ spec fn are_allowed(proposals: [Proposal], plans: [Plan]) -> Bool {
     and every number, plan in plans { has_whole_chains(proposals[number], plan) }
 }
 
+spec fn keeps_old_cover(proposal: Proposal, plan: Plan) -> Bool {
+  every absent in 0..proposal.piece.parts.size {
+    if is_covered(proposal.piece, proposal.old_plan, absent) {
+      is_covered(proposal.piece, plan, absent)
+    }
+  }
+}
+
 spec fn plan_score(proposal: Proposal, plan: Plan) -> Score {
   piece = proposal.piece
   parts = range_list(0, piece.parts.size)
@@ -97,6 +105,11 @@ pub fn choose(proposals: [Proposal], hours: Hours) -> Schedule {
       and total_score(proposals, others).units == better.units
   }
 
+  // Given the report's hours for the old cover, the company loses none of it.
+  claim if proposals.sum(proposal => proposal.core.units()) <= hours.units {
+    every number, plan in result.plans { keeps_old_cover(proposals[number], plan) }
+  }
+
   choices = all_choices(proposals).choices
   best = best_within(choices, hours)
   better = choices
@@ -107,6 +120,9 @@ pub fn choose(proposals: [Proposal], hours: Hours) -> Schedule {
   if better is some(choice) { _ = checked_plans(proposals, choice) }
   plans = checked_plans(proposals, best)
   proof units_add_up(proposals, plans, plans.size)
+  spec cores = proposals.map(proposal => proposal.core)
+  prove are_drawn_from(proposals, cores)
+  proof cores_keep_most(proposals, cores, plans, plans.size)
   Schedule { plans, tally: best.tally, better_hours: better?.tally.hours }
 }
 
