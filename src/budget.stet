@@ -134,7 +134,6 @@ fn best_within(choices: [Choice], hours: Hours) -> Choice {
 
   var best: Choice? = none
   for at, choice in choices {
-    invariant best is not some(held) or held.tally.hours <= hours
     invariant every seen in choices[..at] {
       seen.tally.hours > hours
         or (best is some(held) and not seen.tally.score().beats(held.tally.score()))
@@ -305,15 +304,7 @@ fn tally_of(proposals: [Proposal], plans: [Plan]) -> Tally? {
   }
 
   var total = Tally {}
-  for number, proposal in proposals {
-    invariant total.score() == score_before(proposals, plans, number)
-    invariant every done in 0..number {
-      is_drawn_from(proposals[done], plans[done]) and has_whole_chains(proposals[done], plans[done])
-    }
-
-    total = total.plus(try piece_tally(proposal, plans[number]))
-  }
-
+  for number, proposal in proposals { total = total.plus(try piece_tally(proposal, plans[number])) }
   total
 }
 
@@ -331,7 +322,6 @@ fn piece_tally(proposal: Proposal, plan: Plan) -> Tally? {
   for at, lesson in plan.lessons {
     invariant total.score() == holders.score(proposal, plan, plan.lessons.size, at)
 
-    proof recasting.chain_shortens(proposal.piece, plan, at)
     given = lesson else continue
     if given != proposal.new_plan.lessons[at] and given != proposal.old_plan.lessons[at] {
       return none

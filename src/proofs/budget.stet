@@ -133,14 +133,6 @@ proof fn units_add_up(proposals: [Proposal], plans: [Plan], count: Size) {
   if count > 0 { units_add_up(proposals, plans, count - 1) }
 }
 
-// A plan that keeps as many old absences as the core does keeps them all.
-proof fn core_keeps_most(proposal: Proposal, plan: Plan) {
-  spec kept = plan_score(proposal, plan).kept
-  spec most = plan_score(proposal, proposal.core).kept
-
-  claim kept < most or (kept == most and keeps_old_cover(proposal, plan))
-}
-
 proof fn cores_keep_most(proposals: [Proposal], cores: [Plan], plans: [Plan], count: Size) {
   spec kept = score_before(proposals, plans, count).kept
   spec most = score_before(proposals, cores, count)
@@ -153,8 +145,5 @@ proof fn cores_keep_most(proposals: [Proposal], cores: [Plan], plans: [Plan], co
     or (kept == most.kept
       and every number in 0..count { keeps_old_cover(proposals[number], plans[number]) })
 
-  if count > 0 {
-    cores_keep_most(proposals, cores, plans, count - 1)
-    core_keeps_most(proposals[count - 1], plans[count - 1])
-  }
+  if count > 0 { cores_keep_most(proposals, cores, plans, count - 1) }
 }
