@@ -35,9 +35,42 @@ The [report](examples/report.txt) has a section like this for each piece, and th
     The old plan can't do without Amara, Dev.
     The new plan can't do without Dev.
 
-An absence is one dancer missing from one piece. The old cover is the absences that the old plan covered. If time runs short, drop the lessons marked "for new cover", since the rest keep all of the old cover.
+An absence is one dancer missing from one piece. The old cover is the absences that the old plan covered. It doesn't need the lessons marked "for new cover".
 
-The exit code is 0 for a report, even one with gaps, 1 for a mistake in the file or in the old module's answer, 2 for a wrong command line or an unreadable file, and 3 if output was lost. If Python itself crashes, it's 101.
+The exit code is 0 for a report or a sheet, even one with gaps, 1 for a mistake in the file or in the old module's answer, 2 for a wrong command line or an unreadable file, and 3 if output was lost. If Python itself crashes, it's 101.
+
+## When time is short
+Give the rehearsal hours that you have for all the pieces together, from 0 to a million, with at most two decimal places:
+
+    tmp/main examples/company.json --hours 14
+
+A [sheet](examples/sheet.txt) then replaces the report. It has a section for each piece, and ends:
+
+    == Night Shift ==
+    Part    Dancer  Learner  Hours  When away
+    Porter  Esme    Bo        4.50  Bo takes Porter
+    Baker   Finn    Cleo      0.00  Cleo takes Baker
+    Radio   Dev     -            -  NO COVER: nobody else is able
+
+    == Who learns what ==
+    Dancer  Hours  Parts
+    Bo       4.50  Porter (Night Shift)
+    Cleo     3.00  Eddy (Estuary)
+    Finn     4.50  Reed (Estuary)
+
+    == All pieces ==
+    Hours used: 12.00 of 14.00
+    Old cover kept: 4 of 5
+    New cover added: 0 of 1
+    With 17.00 hours, it could do better.
+
+Each part gets its new learner, its old learner or nobody, and a lesson is given only if its whole chain is, even a free one. Of the choices that fit, the sheet has the one that keeps the most old cover, then adds the most new cover, then takes the fewest hours, and then has the fewest lessons that aren't in the new plan. So the report's "Hours for the old cover" keep all of it, and enough hours give exactly the new plan.
+
+A gap that the new plan covers says "NO COVER: too few hours". "Who learns what" leaves out free lessons. The last line gives the fewest hours that would cover better, if any would, and "Worth checking" follows as in the report.
+
+When a lesson is finished, add its dancer to the part's `known_by`, so that it takes no hours on the next run.
+
+**The sheet only chooses among the two plans' learners. A learner from neither plan might sometimes cover more in the same hours.**
 
 ## The company file
 It's JSON, with a list of `dancers` and a list of `pieces`, each of which has a `name` and `parts`. See [the example](examples/company.json).
@@ -75,6 +108,8 @@ The plans still go by the file as it's written. The command makes no guess at wh
 ## How it plans
 For each piece, it finds the cheapest lessons that cover every absence that can be covered. If those would make the old cover dearer, it plans the old cover first, and adds the rest around it. That second plan isn't always the cheapest one that keeps the rules.
 
+For the sheet, it works from the ends of each piece's chains toward the spare dancers, and then across the pieces. At each step, it drops only the choices that another matches in no more hours.
+
 ## What's sure
 **Proved of each piece,** as the old module lists and prices it
 - A recasting fills every part with someone who is there, is listed as able to perform it, and either usually does or learns it in that plan. Nobody has two parts in it, and nobody moves who needn't. One is found whenever the plan allows it.
@@ -86,6 +121,12 @@ For each piece, it finds the cheapest lessons that cover every absence that can 
 - Either way, its lessons for new cover are the cheapest that go with its lessons for the old cover.
 - Planning always finishes with such a plan, and never crashes, given enough memory. It still checks the old cover and its hours on every run, but only to choose between its two plans, since the second always passes.
 
+**Proved of the sheet's lessons,** whenever they're chosen
+- They take no more than the hours given, and no other choice among the two plans' learners that fits does better, by the four aims above.
+- Given the report's hours for the old cover, they keep all of it.
+- No such choice covers better in fewer hours than the last line gives, and none does at all if there's no such line.
+- The rest is checked on every run, by a check that's proved: each lesson is the old or the new plan's and has its whole chain, the hours used and the cover kept and added are those of these lessons, and some choice does cover better in just the last line's hours. If that check failed, the command would crash and print no sheet. That it passes, and that the search never crashes, are only tested.
+
 **Proved of slips**
 - A file that's accepted never has two spellings of a skill that read the same, among all its dancers and pieces. Telling which spellings read the same is only tested.
 - The skills found to be unneeded are just those that a dancer has and no part of any piece needs, each with just the dancers who have it.
@@ -96,8 +137,11 @@ For each piece, it finds the cheapest lessons that cover every absence that can 
 **Only tested**
 - Reading the file, which includes catching a name that's entered twice, and a blank skill. The Python module's rules, converting its answer, and that a valid file and a valid answer are accepted.
 - The rest of the report: adding up the pieces, the "for new cover" marks, turning the slips that were found into the lines of "Worth checking", in order and once each, and printing. test/audit.py works out the prices and the old plan afresh from the company, and checks every line of the reports on a thousand generated pieces.
+- The rest of the sheet: reading `--hours`, working out each recasting from the sheet's own lessons, "too few hours", "Who learns what", the totals after each "of", and printing. Also that enough hours give exactly the new plan. The audit checks every line of its sheets, and compares small ones with trying every choice.
 - That a second learner for a part would never save hours, by trying every set of lessons on small pieces, and that spare dancers win ties.
 
 A piece with 998 parts, which the audit also checks, takes a few seconds. One of that size with very long chains takes 10 to 15. Nothing checks those times.
 
-The claims about a plan are at the top of src/planner.stet, and those about a recasting are in src/recasting.stet. Their lemmas are in src/proofs/. The claims about slips are in src/company.stet and src/slips.stet.
+A sheet for forty dancers, in twenty pieces of thirty parts, takes about 0.2 seconds. The hardest such company that we could build takes 2, and the audit allows it 10. Time and memory grow at least with the square of the number of parts: 500 such pieces take about 20 seconds and 1 GB.
+
+The claims about a plan are at the top of src/planner.stet, and those about a recasting are in src/recasting.stet. Their lemmas are in src/proofs/. The claims about the sheet's lessons are on `choose` in src/budget.stet. Those about slips are in src/company.stet and src/slips.stet.
