@@ -132,7 +132,7 @@ For the sheet, it works from the ends of each piece's chains toward the spare da
 - The skills found to be unneeded are just those that a dancer has and no part of any piece needs, each with just the dancers who have it.
 - In a piece, the dancers found to know a part without being able are just those in its `known_by` who aren't in its list of able dancers. That each piece is checked against the old module's own lists for it is only tested.
 
-**Where the proofs stop.** Those about plans begin when the Python's answer has been accepted, and take two different names to be two people. They end with the plans, the recastings, the reason for each gap, and what a piece adds to each plan's total hours, its count of absences and the dancers that it can't do without.
+**Where the proofs stop.** Those about plans begin when the Python's answer has been accepted, and take two different names to be two people. They end with the plans, the sheet's lessons, the recastings, the reason for each gap, and what a piece adds to each plan's total hours, its count of absences and the dancers that it can't do without.
 
 **Only tested**
 - Reading the file, which includes catching a name that's entered twice, and a blank skill. The Python module's rules, converting its answer, and that a valid file and a valid answer are accepted.
@@ -142,6 +142,6 @@ For the sheet, it works from the ends of each piece's chains toward the spare da
 
 A piece with 998 parts, which the audit also checks, takes a few seconds. One of that size with very long chains takes 10 to 15. Nothing checks those times.
 
-A sheet for forty dancers, in twenty pieces of thirty parts, takes about 0.2 seconds. The hardest such company that we could build takes 2, and the audit allows it 10. Time and memory grow at least with the square of the number of parts: 500 such pieces take about 20 seconds and 1 GB.
+A sheet for forty dancers, in twenty pieces of thirty parts, takes about 0.2 seconds. The hardest such company that we could build takes 2, and the audit allows it 10. Time and memory grow faster than the company does: 500 ordinary pieces of thirty parts take 20 to 30 seconds and 1 GB.
 
 The claims about a plan are at the top of src/planner.stet, and those about a recasting are in src/recasting.stet. Their lemmas are in src/proofs/. The claims about the sheet's lessons are on `choose` in src/budget.stet. Those about slips are in src/company.stet and src/slips.stet.
