@@ -1,21 +1,23 @@
 # Notes
 
 ## Open questions
-None.
+- Should the cast list call on a dancer who is in a part's `known_by`, but isn't its learner in the plan? The ticket only names the plan's recastings, so it doesn't. With several dancers away, or with too few `--hours`, a piece may then say "CAN'T GO ON" though such a dancer could save it.
 
 ## Rules that always hold
 1. Nobody is given a part that they aren't listed as able to perform. Knowing a part never makes anyone able to perform it.
 2. Nobody performs two parts in one piece, though a dancer may learn several.
-3. A recasting fills every part with someone who is there and has learned it.
+3. A recasting, or a piece's table in the cast list, fills every part with someone who is there and has learned it.
 4. Every absence that the old plan covered is still covered, unless `--hours` is too few for that. The report's "Hours for the old cover" are always enough.
 5. Covering those absences never takes more rehearsal hours than it did, counting every link of their chains. Hours in all may rise, but only for cover that the old plan lacked.
 6. An absence is left uncovered only if no amount of rehearsal could cover it, or `--hours` is too few.
 7. A lesson is marked "for new cover" just when the old cover doesn't need it, and then it covers an absence that the old plan missed.
-8. A file that spells one skill in two ways that read the same never gets a report or a sheet.
+8. A file that spells one skill in two ways that read the same never gets a report, a sheet or a cast list.
 9. Every skill that no part needs, and every dancer who knows a part but isn't listed as able to perform it, is pointed out, and nothing else is.
 10. On the sheet, each part has its new learner, its old learner or nobody, and a lesson is given only if its whole chain is, even a free one. So every recasting works with the sheet's lessons alone.
 11. The sheet's lessons never take more than `--hours`, and no other such choice that fits does better: by the most old cover, then the most new cover, then the fewest hours, then the fewest lessons that aren't in the new plan. So enough hours give exactly the new plan.
 12. The sheet names the fewest hours that would cover better, by old cover and then new, unless none would.
+13. With one dancer away, the cast list agrees with that dancer's recastings in the report, or on the sheet for the same hours. Who is away never changes who learns what.
+14. In the cast list, nobody changes part who needn't.
 
 ## Other rules
 - The stand-in module and the company file are the ones to use.
@@ -34,3 +36,7 @@ None.
 - `--hours` goes by its value, as the file's numbers do, so 14.500 is 14.5 and 1e2 is 100. If it's given twice, the last counts.
 - A chain on the sheet may mix the two plans, as when a new learner moves over and an old one fills in.
 - The hours that would do better are given even if they're over a million, which `--hours` refuses.
+- With several dancers away, a piece lacks cover if one of their recastings is missing, or if together they'd break rule 2 or 3, by giving someone two parts or calling on someone who is away.
+- "CAN'T GO ON" names only the piece's usual cast, even if it's a spare learner's absence that stops it.
+- The names after `--away` are checked once the whole file has been accepted, so a bad file's message and exit code come first. One message gives all the wrong names, sorted and once each.
+- Whatever follows `--away` is taken as the name, even if it starts with a dash.
