@@ -8,6 +8,7 @@ with Env = FakeEnv.new(),
 const example: Str = embed "../examples/company.json"
 const example_report: Str = embed "../examples/report.txt"
 const example_sheet: Str = embed "../examples/sheet.txt"
+const example_cast_list: Str = embed "../examples/cast_list.txt"
 
 fn run_on(contents: Str, take arguments: List<Text> = ["in"]) -> u8 {
   Fs.files["in"] = copy contents.bytes
@@ -606,4 +607,195 @@ test "a mistake in the file gets no sheet" {
 test "a sheet that's lost has the same exit code as a report" {
   Stdout.lost = true
   expect run_within("14", example) == 3
+}
+
+fn run_without(names: [Str], contents: Str, hours: Str? = none) -> u8 {
+  var arguments: List<Text> = ["in"]
+  for name in names { arguments += ["--away", name] }
+  if hours is some(given) { arguments += ["--hours", given] }
+  run_on(contents, arguments)
+}
+
+test "the example's cast list" {
+  expect run_without(["Dev"], example) == 0 and Stdout.out == example_cast_list
+}
+
+test "a piece with its usual cast still has a section" {
+  expect run_without(["Bo"], example) == 0
+  expect Stdout.out == """
+    == Estuary ==
+    Part   Tonight  Usually
+    Tide   Amara
+    Eddy   Cleo     Bo
+    Reed   Finn     Cleo
+    Heron  Dev
+
+    == Night Shift ==
+    Part    Tonight  Usually
+    Porter  Esme
+    Baker   Finn
+    Radio   Dev
+
+    == All pieces ==
+    Pieces that can go on: 2 of 2
+
+    """
+}
+
+test "the order of those who are away doesn't matter, and a name given twice counts once" {
+  expect run_without(each(["Esme", "Amara", "Esme"], ["Amara", "Amara", "Esme"]), example) == 0
+  expect Stdout.out == """
+    == Estuary ==
+    Part   Tonight  Usually
+    Tide   Bo       Amara
+    Eddy   Cleo     Bo
+    Reed   Finn     Cleo
+    Heron  Dev
+
+    == Night Shift ==
+    Part    Tonight  Usually
+    Porter  Bo       Esme
+    Baker   Finn
+    Radio   Dev
+
+    == All pieces ==
+    Pieces that can go on: 2 of 2
+
+    """
+}
+
+test "a piece that can't go on names its own absent dancers, in the order of their parts" {
+  expect run_without(["Dev", "Esme"], example, hours: "14") == 0
+  expect Stdout.out == """
+    == Estuary ==
+    CAN'T GO ON with Dev away.
+
+    == Night Shift ==
+    CAN'T GO ON with Esme, Dev away.
+
+    == All pieces ==
+    Pieces that can go on: 0 of 2
+
+    """
+}
+
+test "two absences from one piece are both covered, and slips are still pointed out" {
+  company = """
+    \{"dancers": [
+      \{"name": "Amara", "mode": "wheelchair", "skills": ["tilts"]},
+      \{"name": "Bo", "mode": "wheelchair", "skills": ["tilts"]},
+      \{"name": "Cleo Marie", "mode": "standing"},
+      \{"name": "Dev", "mode": "standing"},
+      \{"name": "Esme", "mode": "wheelchair"},
+      \{"name": "Finn", "mode": "standing", "skills": ["lifts"]}],
+     "pieces": [
+      \{"name": "Harbor", "parts": [
+        \{"name": "Buoy", "dancer": "Amara", "minutes": 6, "only": "wheelchair", "needs": ["tilts"]},
+        \{"name": "Wake", "dancer": "Bo", "minutes": 4, "only": "wheelchair"},
+        \{"name": "Mast", "dancer": "Cleo Marie", "minutes": 5, "only": "standing"},
+        \{"name": "Gull", "dancer": "Dev", "minutes": 2, "only": "standing"}]}]}
+    """
+
+  expect run_without(["Cleo Marie", "Amara"], company) == 0
+  expect Stdout.out == """
+    == Harbor ==
+    Part  Tonight  Usually
+    Buoy  Bo       Amara
+    Wake  Esme     Bo
+    Mast  Finn     Cleo Marie
+    Gull  Dev
+
+    == All pieces ==
+    Pieces that can go on: 1 of 1
+
+    == Worth checking ==
+    No part needs the skill "lifts" (Finn).
+
+    """
+}
+
+test "a piece can't go on if its recastings need someone twice, or someone who is away" {
+  // Cleo moves over for either Bo or Dev, and Finn, who is spare in Estuary, fills in behind her.
+  (other, named) = each(("Dev", "Bo, Dev"), ("Cleo", "Bo, Cleo"), ("Finn", "Bo"))
+  expect run_without([other, "Bo"], example) == 0
+  expect Stdout.out.starts_with("== Estuary ==\nCAN'T GO ON with {named} away.\n\n")
+}
+
+const duet = """
+  \{"dancers": [
+    \{"name": "Amara", "mode": "wheelchair"},
+    \{"name": "Bo", "mode": "wheelchair", "hours_per_minute": 0.5},
+    \{"name": "Esme", "mode": "wheelchair"}],
+   "pieces": [
+    \{"name": "Duet", "parts": [
+      \{"name": "Call", "dancer": "Amara", "minutes": 4},
+      \{"name": "Answer", "dancer": "Bo", "minutes": 10}]}]}
+  """
+
+test "the cast list makes the new plan's recasting" {
+  expect run_without(["Amara"], duet) == 0
+  expect Stdout.out == """
+    == Duet ==
+    Part    Tonight  Usually
+    Call    Bo       Amara
+    Answer  Esme     Bo
+
+    == All pieces ==
+    Pieces that can go on: 1 of 1
+
+    """
+}
+
+test "with hours, the cast list makes the sheet's recasting instead" {
+  expect run_without(["Amara"], duet, hours: "4") == 0
+  expect Stdout.out == """
+    == Duet ==
+    Part    Tonight  Usually
+    Call    Esme     Amara
+    Answer  Bo
+
+    == All pieces ==
+    Pieces that can go on: 1 of 1
+
+    """
+}
+
+test "a name that isn't exactly a dancer's is a wrong command line" {
+  name = each("esme", "Esme ", "Zed", "Bo, Dev", "", "-x")
+  expect run_without(["Bo", name], example) == 2 and Stdout.out == ""
+  expect Log.lines == ["understudies: --away: no dancer is named \"{name}\""]
+}
+
+test "every wrong name is given, once" {
+  expect run_without(["Zed", "Bo", "Kit", "Zed"], example) == 2
+  expect Log.lines == [`understudies: --away: no dancer is named "Kit" or "Zed"`]
+}
+
+test "a dancer who is away may have a dash, an accent or a comma in their name" {
+  name = each("-Dev", "Dév, Jr")
+  expect run_without([name], example.replace("Dev", name)) == 0
+  expect Stdout.out == example_cast_list.replace("Dev", name)
+}
+
+test "--away needs its name" {
+  expect run_on(example, ["in", "--away"]) == 2 and Stdout.out == ""
+}
+
+test "a mistake in the file gets no cast list, and comes before a wrong name" {
+  miscast = example.replace(`"dancer": "Finn"`, `"dancer": "Dev"`)
+  expect run_without([each("Bo", "Zed")], miscast) == 1 and Stdout.out == ""
+  expect Log.lines == ["understudies: in: Night Shift: Dev is cast in two parts"]
+}
+
+test "a piece with no parts can go on" {
+  company = `{"dancers": [{"name": "Ann", "mode": "standing"}],`
+    + ` "pieces": [{"name": "Interval", "parts": []}]}`
+  expect run_without(["Ann"], company) == 0
+  expect Stdout.out
+    == "== Interval ==\nPart  Tonight  Usually\n\n== All pieces ==\nPieces that can go on: 1 of 1\n"
+}
+
+test "a cast list that's lost has the same exit code as a report" {
+  Stdout.lost = true
+  expect run_without(["Dev"], example) == 3
 }

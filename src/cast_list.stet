@@ -1,0 +1,44 @@
+// Prints who performs each part tonight, to be pinned up backstage.
+import unicode
+import ./budget
+import ./casting { Hours, Piece }
+import ./company { Company }
+import ./planner { Proposal }
+import ./report
+import ./tonight
+
+// There's a proposal for each of the company's pieces, in order. With `hours`, the recastings are
+// the sheet's, and otherwise the new plan's.
+pub fn render(company: Company, proposals: [Proposal], hours: Hours?, away: Set<Text>) -> Text {
+  plans = match hours {
+    some(limit) => budget.choose(proposals, limit).plans
+    none => proposals.map(proposal => proposal.new_plan)
+  }
+
+  var sections = List<Text>(), going_on = 0
+  for number, proposal in proposals {
+    piece = proposal.piece
+    if tonight.cast_without(piece, plans[number], away) is some(cast) {
+      sections.push("== {piece.name} ==\n{cast_table(piece, cast)}")
+      going_on += 1
+    } else {
+      missing = piece.parts.map(part => part.dancer).filter(dancer => away.has(dancer))
+      sections.push("== {piece.name} ==\nCAN'T GO ON with {missing.join(", ")} away.\n")
+    }
+  }
+
+  sections.push("== All pieces ==\nPieces that can go on: {going_on} of {proposals.size}\n")
+  if report.slips_section(company, proposals) is some(section) { sections.push(section) }
+  sections.join("\n")
+}
+
+fn cast_table(piece: Piece, cast: [Text]) -> Text {
+  var rows: List<List<Text>> = [["Part", "Tonight", "Usually"]]
+  for at, part in piece.parts {
+    var row: List<Text> = [part.name, cast[at]]
+    if cast[at] != part.dancer { row.push(part.dancer) }
+    rows.push(row)
+  }
+
+  unicode.format_table(rows, [])
+}
