@@ -5,7 +5,8 @@ The only thing taken from the report is who the new learners are. The prices, th
 that follows from them are worked out again from the company, by the rules in README.md. This mustn't
 import the program's Python, or a slip there would be in both.
 
-Likewise, the only thing taken from a sheet is which of those learners it chose.
+Likewise, the only thing taken from a sheet is which of those learners it chose. A cast list is
+worked out in full from the report's or the sheet's learners.
 """
 import itertools
 import json
@@ -105,6 +106,20 @@ class Piece:
         on_stage = set((self.cast | moves).values())
         return moves if len(on_stage) == len(self.parts) and absent not in on_stage else {}
 
+    def cast_without(self, plan, away):
+        """Hands a part to its learner whenever its dancer is away or needed elsewhere."""
+        cast, vacant = dict(self.cast), [self.part_of[name] for name in away if name in self.part_of]
+        while vacant:
+            part = vacant.pop()
+            name = plan.get(part)
+            has_moved = any(cast[other] == name != self.cast[other] for other in cast)
+            if name is None or name in away or has_moved:
+                return None
+            cast[part] = name
+            if name in self.part_of:
+                vacant.append(self.part_of[name])
+        return cast
+
     def chain_text(self, moves):
         return ", ".join(
             f"{name} {'moves to' if name in self.part_of else 'takes'} {part}"
@@ -126,6 +141,10 @@ def expect_table(table, expected):
 
 def new_plan_in(lesson_table):
     return {row[0]: row[4] for row in rows_of(lesson_table)[2:] if row[4] != "-"}
+
+
+def sheet_plan_in(table):
+    return {row[0]: row[2] for row in rows_of(table)[2:] if row[2] != "-"}
 
 
 def audit_piece(piece, lesson_table, absence_table):
@@ -305,7 +324,7 @@ class Sheets:
 
     @staticmethod
     def audit_piece(piece, old, new, table):
-        plan = {row[0]: row[2] for row in rows_of(table)[2:] if row[2] != "-"}
+        plan = sheet_plan_in(table)
         rows = [[f"== {piece.name} =="], ["Part", "Dancer", "Learner", "Hours", "When away"]]
         for part, dancer in piece.cast.items():
             away = piece.chain_text(piece.chain(plan, part))
@@ -324,6 +343,43 @@ class Sheets:
         score, better = self.audit(self.core_hours // 2)
         if better is not None:
             assert self.audit(better - 1)[0] == score and self.audit(better)[0][:2] > score[:2]
+
+
+def audit_cast_list(company, plans, away, options=()):
+    """Checks every line of a cast list. Returns the kinds of section that it had."""
+    command = [os.environ["PROGRAM"], "company.json", *options]
+    printed = subprocess.check_output(command + [f"--away={name}" for name in away], text=True)
+    ending = worth_checking(company)
+    assert printed.endswith(ending), f"expected the cast list to end with {ending}"
+    *sections, totals = printed.removesuffix(ending).split("\n\n")
+
+    dancers = {dancer["name"]: dancer for dancer in company["dancers"]}
+    kinds, going_on = set(), 0
+    for entry, plan, section in zip(company["pieces"], plans, sections, strict=True):
+        piece = Piece(dancers, entry)
+        missing = [name for name in piece.cast.values() if name in away]
+        cast = piece.cast_without(plan, set(away))
+        if cast is None:
+            assert section == f"== {piece.name} ==\nCAN'T GO ON with {', '.join(missing)} away.", section
+            is_clash = all(piece.chain(plan, piece.part_of[name]) for name in missing)
+            kinds.add("clash" if is_clash else "gap")
+            continue
+
+        assert len(set(cast.values()) - set(away)) == len(cast), f"{piece.name} is miscast"
+        rows = [[f"== {piece.name} =="], ["Part", "Tonight", "Usually"]]
+        for part, name in cast.items():
+            assert is_able(dancers[name], piece.parts[part]), (piece.name, part, name)
+            rows.append([part, name] if name == piece.cast[part] else [part, name, piece.cast[part]])
+        expect_table(section, rows)
+        kinds.add(["usual", "one away", "several away"][min(len(missing), 2)])
+        going_on += 1
+
+    assert totals == f"== All pieces ==\nPieces that can go on: {going_on} of {len(plans)}\n", totals
+    return kinds
+
+
+def new_plans_in(company, report):
+    return [new_plan_in(table) for table in report.split("\n\n")[: 2 * len(company["pieces"]) : 2]]
 
 
 def hardest_company(rng):
@@ -354,7 +410,8 @@ def hardest_company(rng):
 
 rng = random.Random(1)
 reports = [audit(generate(rng, 12, [rng.randint(6, 12) for _ in range(100)])) for _ in range(10)]
-audit(generate(rng, 1000, [998]))  # far larger than any real company
+largest = generate(rng, 1000, [998])  # far larger than any real company
+audit_cast_list(largest, new_plans_in(largest, audit(largest)), ["D0"])
 
 # With a hundred pieces, neither plan can do without anyone. Only a small company tells them apart.
 reports += [audit(generate(rng, 12, [size, size])) for size in range(1, 11)]
@@ -398,3 +455,16 @@ assert seconds < 10, f"the hardest sheet took {seconds} s of the processor"
 
 for phrase in ["moves to", "too few hours", "nobody else is able", "nobody able can", "Worth checking"]:
     assert any(phrase in sheet for sheet in sheets), f"no sheet had {phrase!r} to check"
+
+kinds = set()
+company = generate(rng, 12, [rng.randint(1, 11) for _ in range(40)])
+names = [dancer["name"] for dancer in company["dancers"]]
+new_plans = new_plans_in(company, audit(company))
+options = ["--hours", "700"]
+sheet = subprocess.check_output([os.environ["PROGRAM"], "company.json", *options], text=True)
+sheet_plans = [sheet_plan_in(table) for table in sheet.split("\n\n")[: len(new_plans)]]
+assert sheet_plans != new_plans, "the hours should be too few for the new plan"
+for away in [*([name] for name in names), *(rng.choices(names, k=k) for k in range(2, 8)), names]:
+    kinds |= audit_cast_list(company, new_plans, away)
+    kinds |= audit_cast_list(company, sheet_plans, away, options)
+assert kinds == {"usual", "one away", "several away", "gap", "clash"}, f"only {kinds} were checked"
