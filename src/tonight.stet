@@ -1,16 +1,59 @@
 // Casts a piece for a night on which any number of dancers are away.
 import ./casting { Piece, Plan }
-import ./recasting { recast }
+import ./recasting { Moves, are_forced, can_go_on, cast_after, recast }
+
+part proofs/tonight
+
+// Every part has someone who is there, is listed as able to perform it, and either usually does or
+// learns it. Nobody has two parts.
+spec fn is_workable(piece: Piece, plan: Plan, away: Set<Text>, cast: [Text]) -> Bool {
+  cast.size == piece.parts.size == plan.lessons.size and every at in 0..cast.size {
+    not away.has(cast[at])
+      and piece.parts[at].able.has(cast[at])
+      and (cast[at] == piece.parts[at].dancer or plan.lessons[at]?.dancer == cast[at])
+      and every other in 0..cast.size { other == at or cast[other] != cast[at] }
+  }
+}
+
+// Wherever `cast` differs from the usual one, every workable cast differs in the same way.
+spec fn has_only_forced_changes(piece: Piece, plan: Plan, away: Set<Text>, cast: [Text]) -> Bool {
+  cast.size == piece.parts.size and every other: List<Text> {
+    if is_workable(piece, plan, away, other) {
+      every at, part in piece.parts { cast[at] == part.dancer or cast[at] == other[at] }
+    }
+  }
+}
 
 // Returns the dancer of each part, or none if the piece can't go on.
 pub fn cast_without(piece: Piece, plan: Plan, away: Set<Text>) -> List<Text>? {
   require plan.fits(piece)
+  claim if result is some(cast) { is_workable(piece, plan, away, cast) }
+
+  // A piece is never called off if the plan's lessons would let it go on.
+  claim if result is none {
+    every cast: List<Text> { not is_workable(piece, plan, away, cast) }
+  }
+
+  // Nobody changes part who needn't.
+  claim if result is some(cast) { has_only_forced_changes(piece, plan, away, cast) }
 
   var cast = piece.parts.map(part => part.dancer)
   for absent, part in piece.parts {
+    invariant has_whole_chains(piece, plan, cast)
+    invariant has_only_forced_changes(piece, plan, away, cast)
+    invariant every done in 0..absent {
+      if away.has(piece.parts[done].dancer) { cast[done] != piece.parts[done].dancer }
+    }
+
     if not away.has(part.dancer) { continue }
+    prove every other: List<Text> {
+      if is_workable(piece, plan, away, other) { can_go_on(piece, plan, absent, other) }
+    }
+
     moves = try recast(piece, plan, absent)
-    for at, dancer in moves { cast[at] = dancer }
+    spec before = cast
+    make_moves(edit cast, moves)
+    proof moves_keep_whole_chains(piece, plan, absent, moves, before, cast)
   }
 
   // Each recasting was planned for one absence. So it may call on someone else who is away, or on
@@ -20,4 +63,49 @@ pub fn cast_without(piece: Piece, plan: Plan, away: Set<Text>) -> List<Text>? {
   }
 
   cast
+}
+
+fn make_moves(edit cast: List<Text>, moves: Moves) {
+  proved require every at, _ in moves { at < cast.size }
+  claim cast.size == old cast.size
+  claim every at in 0..cast.size { cast[at] == (moves.get(at) else (old cast)[at]) }
+
+  for at, dancer in moves {
+    invariant every other in 0..cast.size {
+      cast[other]
+        == if _rest.has(other) {
+          (old cast)[other]
+        } else {
+          moves.get(other) else (old cast)[other]
+        }
+    }
+
+    cast[at] = dancer
+  }
+}
+
+// With one dancer away, the cast is that dancer's recasting, or the usual one if they're spare.
+pub proof fn one_absence_agrees(piece: Piece, plan: Plan, away: Set<Text>, dancer: Text) {
+  require plan.fits(piece), every name: Text { away.has(name) == (name == dancer) }
+  claim match piece.part_of(dancer) {
+    none =>
+      cast_without(piece, plan, away) is some(cast) and cast == piece.parts.map(part => part.dancer)
+    some(absent) => match recast(piece, plan, absent) {
+      none => cast_without(piece, plan, away) is none
+      some(moves) =>
+        cast_without(piece, plan, away) is some(cast) and cast == cast_after(piece, moves)
+    }
+  }
+
+  if piece.part_of(dancer) is some(absent) {
+    prove every cast: List<Text> {
+      is_workable(piece, plan, away, cast) == can_go_on(piece, plan, absent, cast)
+    }
+
+    if recast(piece, plan, absent) is some(moves) {
+      prove is_workable(piece, plan, away, cast_after(piece, moves))
+    }
+  } else {
+    prove is_workable(piece, plan, away, piece.parts.map(part => part.dancer))
+  }
 }
