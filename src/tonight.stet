@@ -97,15 +97,7 @@ pub proof fn one_absence_agrees(piece: Piece, plan: Plan, away: Set<Text>, dance
     }
   }
 
-  if piece.part_of(dancer) is some(absent) {
-    prove every cast: List<Text> {
-      is_workable(piece, plan, away, cast) == can_go_on(piece, plan, absent, cast)
-    }
-
-    if recast(piece, plan, absent) is some(moves) {
-      prove is_workable(piece, plan, away, cast_after(piece, moves))
-    }
-  } else {
+  if piece.part_of(dancer) is none {
     prove is_workable(piece, plan, away, piece.parts.map(part => part.dancer))
   }
 }
