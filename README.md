@@ -37,7 +37,7 @@ The [report](examples/report.txt) has a section like this for each piece, and th
 
 An absence is one dancer missing from one piece. The old cover is the absences that the old plan covered. It doesn't need the lessons marked "for new cover".
 
-The exit code is 0 for a report or a sheet, even one with gaps, 1 for a mistake in the file or in the old module's answer, 2 for a wrong command line or an unreadable file, and 3 if output was lost. If Python itself crashes, it's 101.
+The exit code is 0 for a report, a sheet or a cast list, even one with gaps, 1 for a mistake in the file or in the old module's answer, 2 for a wrong command line or an unreadable file, and 3 if output was lost. If Python itself crashes, it's 101.
 
 ## When time is short
 Give the rehearsal hours that you have for all the pieces together, from 0 to a million, with at most two decimal places:
@@ -71,6 +71,30 @@ A gap that the new plan covers says "NO COVER: too few hours". "Who learns what"
 When a lesson is finished, add its dancer to the part's `known_by`, so that it takes no hours on the next run.
 
 **The sheet only chooses among the two plans' learners. A learner from neither plan might sometimes cover more in the same hours.**
+
+## When dancers are away
+Give `--away` once for each dancer who is away tonight, in any order, and spelled exactly as in the file:
+
+    tmp/main examples/company.json --away Dev
+
+A [cast list](examples/cast_list.txt) then replaces the report:
+
+    == Estuary ==
+    Part   Tonight  Usually
+    Tide   Amara
+    Eddy   Bo
+    Reed   Finn     Cleo
+    Heron  Cleo     Dev
+
+    == Night Shift ==
+    CAN'T GO ON with Dev away.
+
+    == All pieces ==
+    Pieces that can go on: 1 of 2
+
+Each piece starts from its usual cast, and gets the new plan's recasting for each dancer who is away. With `--hours`, it gets the sheet's recastings instead. Who is away never changes who learns what. "Usually" is filled in only where a part changes hands, and "Worth checking" follows as in the report.
+
+**The plans are made for one absence at a time.** With several, a piece also can't go on if its recastings would give someone two parts, or call on someone who is away. So Estuary can do without Bo or Dev, but not both, since Cleo moves over for each. The "CAN'T GO ON" line names only the piece's usual cast, even if it's a spare learner who is missed. The list calls on nobody but the plan's learners, even if someone else is in a part's `known_by`.
 
 ## The company file
 It's JSON, with a list of `dancers` and a list of `pieces`, each of which has a `name` and `parts`. See [the example](examples/company.json).
@@ -127,21 +151,28 @@ For the sheet, it works from the ends of each piece's chains toward the spare da
 - No such choice covers better in fewer hours than the last line gives, and none does at all if there's no such line.
 - The rest is checked on every run, by a check that's proved: each lesson is the old or the new plan's and has its whole chain, the hours used and the cover kept and added are those of these lessons, and some choice does cover better in just the last line's hours. If that check failed, the command would crash and print no sheet. That it passes, and that the search never crashes, are only tested.
 
+**Proved of tonight's cast for a piece,** given a plan and whoever is away
+- Every part has someone who is there, is listed as able to perform it, and either usually does or learns it in that plan. Nobody has two parts.
+- The piece is called off only if there's no such cast.
+- A part changes hands only if it does in every such cast.
+- With one dancer away, the cast is just that dancer's recasting, or the usual one if they aren't in the piece. The piece is called off just when that recasting is missing.
+
 **Proved of slips**
 - A file that's accepted never has two spellings of a skill that read the same, among all its dancers and pieces. Telling which spellings read the same is only tested.
 - The skills found to be unneeded are just those that a dancer has and no part of any piece needs, each with just the dancers who have it.
 - In a piece, the dancers found to know a part without being able are just those in its `known_by` who aren't in its list of able dancers. That each piece is checked against the old module's own lists for it is only tested.
 
-**Where the proofs stop.** Those about plans begin when the Python's answer has been accepted, and take two different names to be two people. They end with the plans, the sheet's lessons, the recastings, the reason for each gap, and what a piece adds to each plan's total hours, its count of absences and the dancers that it can't do without.
+**Where the proofs stop.** Those about plans begin when the Python's answer has been accepted, and take two different names to be two people. They end with the plans, the sheet's lessons, the recastings, tonight's casts, the reason for each gap, and what a piece adds to each plan's total hours, its count of absences and the dancers that it can't do without.
 
 **Only tested**
 - Reading the file, which includes catching a name that's entered twice, and a blank skill. The Python module's rules, converting its answer, and that a valid file and a valid answer are accepted.
 - The rest of the report: adding up the pieces, the "for new cover" marks, turning the slips that were found into the lines of "Worth checking", in order and once each, and printing. test/audit.py works out the prices and the old plan afresh from the company, and checks every line of the reports on a thousand generated pieces.
 - The rest of the sheet: reading `--hours`, working out each recasting from the sheet's own lessons, "too few hours", "Who learns what", the totals after each "of", and printing. Also that enough hours give exactly the new plan. The audit checks every line of its sheets, and compares small ones with trying every choice.
+- The rest of the cast list: reading and checking the names after `--away`, taking each piece's plan from the new plan or the sheet, the names in "CAN'T GO ON", "Usually", the count of pieces, and printing. The audit checks every line of its lists against the learners in the report or on the sheet.
 - That a second learner for a part would never save hours, by trying every set of lessons on small pieces, and that spare dancers win ties.
 
 A piece with 998 parts, which the audit also checks, takes a few seconds. One of that size with very long chains takes 10 to 15. Nothing checks those times.
 
 A sheet for forty dancers, in twenty pieces of thirty parts, takes about 0.2 seconds. The hardest such company that we could build takes 2, and the audit allows it 10. Time and memory grow faster than the company does: 500 ordinary pieces of thirty parts take 20 to 30 seconds and 1 GB.
 
-The claims about a plan are at the top of src/planner.stet, and those about a recasting are in src/recasting.stet. Their lemmas are in src/proofs/. The claims about the sheet's lessons are on `choose` in src/budget.stet. Those about slips are in src/company.stet and src/slips.stet.
+The claims about a plan are at the top of src/planner.stet, and those about a recasting are in src/recasting.stet. Their lemmas are in src/proofs/. The claims about the sheet's lessons are on `choose` in src/budget.stet, and those about tonight's cast are in src/tonight.stet. Those about slips are in src/company.stet and src/slips.stet.
