@@ -136,39 +136,45 @@ For the sheet, it works from the ends of each piece's chains toward the spare da
 
 ## What's sure
 **Proved of each piece,** as the old module lists and prices it
-- A recasting fills every part with someone who is there, is listed as able to perform it, and either usually does or learns it in that plan. Nobody has two parts in it, and nobody moves who needn't. One is found whenever the plan allows it.
+- A recasting fills every part with someone who is there, is listed as able to perform it, and is its usual dancer or its learner in that plan. Nobody has two parts in it, and nobody moves who needn't. One is found whenever the plan allows it.
 - The lists, the prices and the old plan are just those that src/legacy.py returned. Both plans teach parts only to dancers who are listed as able, at the listed prices.
 - The new plan covers every absence that the old plan covered, and the lessons for those take no more hours than the old plan did.
 - It leaves an absence uncovered only if the piece couldn't go on even with everyone knowing every part that they're able to perform.
 - Each of its lessons is either needed for the old cover, or covers an absence that the old plan missed. So with no new cover, there are no extra hours.
-- It takes the fewest hours of any plan that covers as much with one learner for each part, unless one of those cheapest plans would make the old cover dearer. Then there may be a cheaper plan that keeps the rules.
-- Either way, its lessons for new cover are the cheapest that go with its lessons for the old cover.
-- Planning always finishes with such a plan, and never crashes, given enough memory. It still checks the old cover and its hours on every run, but only to choose between its two plans, since the second always passes.
+- No plan with one learner for each part covers as much in fewer hours. The exception is when a cheapest plan would make the old cover dearer. Then the new plan may cost more than it needs to.
+- Either way, given its lessons for the old cover, the new cover couldn't be cheaper.
+- Planning always finishes with such a plan, and never crashes, given enough memory.
 
-**Proved of the sheet's lessons,** whenever they're chosen
-- They take no more than the hours given, and no other choice among the two plans' learners that fits does better, by the four aims above.
-- Given the report's hours for the old cover, they keep all of it.
-- No such choice covers better in fewer hours than the last line gives, and none does at all if there's no such line.
-- The rest is checked on every run, by a check that's proved: each lesson is the old or the new plan's and has its whole chain, the hours used and the cover kept and added are those of these lessons, and some choice does cover better in just the last line's hours. If that check failed, the command would crash and print no sheet. That it passes, and that the search never crashes, are only tested.
+**Proved of the sheet's lessons**
+- They take no more than the hours given.
+- No other choice among the two plans' learners that fits does better, by the order in "When time is short".
+- Given the report's "Hours for the old cover", they keep all of that cover.
+- No such choice covers better in fewer hours than the last line gives. If there's no such line, none covers better at all.
 
-**Proved of tonight's cast for a piece,** given a plan and whoever is away
-- Every part has someone who is there, is listed as able to perform it, and either usually does or learns it in that plan. Nobody has two parts.
-- The piece is called off only if there's no such cast.
-- A part changes hands only if it does in every such cast.
-- With one dancer away, the cast is just that dancer's recasting, or the usual one if they aren't in the piece. The piece is called off just when that recasting is missing.
+Those rely on a check that's made on every run: each lesson is the old or the new plan's and has its whole chain, the totals are those of these lessons, and the last line's hours do buy better cover. The check is proved to be right. If it failed, the command would crash and print no sheet.
+
+**Proved of tonight's cast for a piece,** whoever is away
+- Every part has someone who is there, is listed as able to perform it, and is its usual dancer or its learner in the plan. Nobody has two parts.
+- The piece is called off only if its usual dancers and the plan's learners can't make such a cast.
+- A part changes hands only if they can't make one without that change.
+- With one dancer away, the cast is that dancer's recasting, or the usual cast if they aren't in the piece. The piece is called off just when they're in it and have no recasting.
 
 **Proved of slips**
 - A file that's accepted never has two spellings of a skill that read the same, among all its dancers and pieces. Telling which spellings read the same is only tested.
 - The skills found to be unneeded are just those that a dancer has and no part of any piece needs, each with just the dancers who have it.
 - In a piece, the dancers found to know a part without being able are just those in its `known_by` who aren't in its list of able dancers. That each piece is checked against the old module's own lists for it is only tested.
 
-**Where the proofs stop.** Those about plans begin when the Python's answer has been accepted, and take two different names to be two people. They end with the plans, the sheet's lessons, the recastings, tonight's casts, the reason for each gap, and what a piece adds to each plan's total hours, its count of absences and the dancers that it can't do without.
+**Where the proofs stop**
+- They take every lesson in a plan as learned. Nothing checks that it has been rehearsed, so a cast list may name someone who doesn't know the part yet. With `--hours 0`, it uses only lessons that take no hours.
+- They're about one run, and each run plans afresh. After you add finished lessons to `known_by`, the next plan may pass over one of them. REVIEWS.md has an example.
+- They take two different names to be two people, even "D'Arcy" and "D’Arcy".
+- Those about plans begin once the Python's answer has been accepted, and end before anything is printed. In the report, they also cover the reason for each gap, and what each piece adds to a plan's hours, its absences covered and the dancers that it can't do without.
 
 **Only tested**
 - Reading the file, which includes catching a name that's entered twice, and a blank skill. The Python module's rules, converting its answer, and that a valid file and a valid answer are accepted.
 - The rest of the report: adding up the pieces, the "for new cover" marks, turning the slips that were found into the lines of "Worth checking", in order and once each, and printing. test/audit.py works out the prices and the old plan afresh from the company, and checks every line of the reports on a thousand generated pieces.
-- The rest of the sheet: reading `--hours`, working out each recasting from the sheet's own lessons, "too few hours", "Who learns what", the totals after each "of", and printing. Also that enough hours give exactly the new plan. The audit checks every line of its sheets, and compares small ones with trying every choice.
-- The rest of the cast list: reading and checking the names after `--away`, taking each piece's plan from the new plan or the sheet, the names in "CAN'T GO ON", "Usually", the count of pieces, and printing. The audit checks every line of its lists against the learners in the report or on the sheet.
+- The rest of the sheet: reading `--hours`, working out each recasting from the sheet's own lessons, "too few hours", "Who learns what", the totals after each "of", and printing. Also that enough hours give exactly the new plan, that the check on every run never fails, and that the search never crashes. The audit checks every line of its sheets, and compares small ones with trying every choice.
+- The rest of the cast list: reading and checking the names after `--away`, taking each piece's plan from the new plan or the sheet, the names in "CAN'T GO ON", "Usually", the count of pieces, printing, and that it never crashes. The audit checks every line of its lists against the learners in the report or on the sheet.
 - That a second learner for a part would never save hours, by trying every set of lessons on small pieces, and that spare dancers win ties.
 
 A piece with 998 parts, which the audit also checks, takes a few seconds. One of that size with very long chains takes 10 to 15. Nothing checks those times.
