@@ -799,3 +799,88 @@ test "a cast list that's lost has the same exit code as a report" {
   Stdout.lost = true
   expect run_without(["Dev"], example) == 3
 }
+
+// Bo and Cleo both know Tide, but only Cleo has someone to fill in behind her.
+const rehearsed_trio = """
+  \{"dancers": [
+    \{"name": "Amara", "mode": "wheelchair", "skills": ["tilts"]},
+    \{"name": "Bo", "mode": "wheelchair", "skills": ["tilts"]},
+    \{"name": "Cleo", "mode": "wheelchair", "skills": ["tilts"]},
+    \{"name": "Dev", "mode": "wheelchair"}],
+   "pieces": [
+    \{"name": "Estuary", "parts": [
+      \{"name": "Tide", "dancer": "Amara", "minutes": 8, "needs": ["tilts"],
+       "known_by": ["Bo", "Cleo"]},
+      \{"name": "Eddy", "dancer": "Bo", "minutes": 10},
+      \{"name": "Reed", "dancer": "Cleo", "minutes": 3, "known_by": ["Dev"]}]}]}
+  """
+
+test "a rehearsed chain is on the sheet even with no hours" {
+  expect run_within("0", rehearsed_trio) == 0
+  expect Stdout.out == """
+    == Estuary ==
+    Part  Dancer  Learner  Hours  When away
+    Tide  Amara   Cleo      0.00  Cleo moves to Tide, Dev takes Reed
+    Eddy  Bo      -            -  NO COVER: too few hours
+    Reed  Cleo    Dev       0.00  Dev takes Reed
+
+    == All pieces ==
+    Hours used: 0.00 of 0.00
+    Old cover kept: 1 of 2
+    New cover added: 1 of 1
+    With 10.00 hours, it could do better.
+
+    """
+}
+
+test "no hours are spent on an absence that a rehearsed chain covers" {
+  company = """
+    \{"dancers": [
+      \{"name": "Ann", "mode": "standing", "skills": ["A"]},
+      \{"name": "Bo", "mode": "standing", "skills": ["A", "B"]},
+      \{"name": "Cy", "mode": "standing", "skills": ["B", "C", "E"]},
+      \{"name": "Di", "mode": "standing", "skills": ["D", "F"]},
+      \{"name": "Ed", "mode": "standing", "skills": ["D", "E"]},
+      \{"name": "Flo", "mode": "standing", "skills": ["F"]},
+      \{"name": "Sam", "mode": "standing", "skills": ["A", "C", "D", "F"], "hours_per_minute": 10}],
+     "pieces": [
+      \{"name": "Six", "parts": [
+        \{"name": "A", "dancer": "Ann", "minutes": 1, "needs": ["A"], "known_by": ["Bo"]},
+        \{"name": "B", "dancer": "Bo", "minutes": 1, "needs": ["B"], "known_by": ["Cy"]},
+        \{"name": "C", "dancer": "Cy", "minutes": 0.1, "needs": ["C"], "known_by": ["Sam"]},
+        \{"name": "D", "dancer": "Di", "minutes": 1.2, "needs": ["D"]},
+        \{"name": "E", "dancer": "Ed", "minutes": 25, "needs": ["E"]},
+        \{"name": "F", "dancer": "Flo", "minutes": 1, "needs": ["F"], "known_by": ["Sam"]}]}]}
+    """
+
+  expect run_on(company) == 0
+  expect Stdout.out == """
+    == Six ==
+    Part  Dancer  Old learner  Hours  New learner  Hours
+    A     Ann     Sam          10.00  Bo            0.00
+    B     Bo      -                -  Cy            0.00
+    C     Cy      Sam           0.00  Sam           0.00
+    D     Di      Sam          12.00  Sam          12.00
+    E     Ed      -                -  Cy           25.00  for new cover
+    F     Flo     Sam           0.00  Sam           0.00
+
+    Away  Old plan     New plan
+    Ann   Sam takes A  Bo moves to A, Cy moves to B, Sam takes C
+    Bo    NO COVER     Cy moves to B, Sam takes C
+    Cy    Sam takes C  Sam takes C
+    Di    Sam takes D  Sam takes D
+    Ed    NO COVER     Cy moves to E, Sam takes C
+    Flo   Sam takes F  Sam takes F
+
+    == All pieces ==
+                             Old plan  New plan
+    Absences covered, of 6          4         6
+    Hours for the old cover     22.00     12.00
+    Hours for new cover             -     25.00
+    Hours in all                22.00     37.00
+
+    The old plan can't do without Bo, Ed.
+    The new plan covers any one dancer's absence.
+
+    """
+}
