@@ -10,6 +10,7 @@ pub data Part {
   dancer: Text,  // who performs it when nobody is away
   // everyone who is listed as able to perform it, with their hours to learn it
   able: Map<Text, Price>,
+  known_by: Set<Text>,  // who has learned it already, whether or not they're able
 }
 
 // The most parts in a piece, and the most names in all of their lists together. It's far above any

@@ -2,10 +2,8 @@ import ./samples { part, piece_of, plan_of }
 
 test "the usual cast has to be able, with one part each" {
   expect Piece("Duet", [part("Ann", []), part("Ann", [])]) fails Miscast.two_parts("Ann")
-  expect Piece("Solo", [Part { name: "Lead", dancer: "Ann", able: Map() }]) fails Miscast.not_able(
-    "Ann",
-    "Lead",
-  )
+  lead = Part { name: "Lead", dancer: "Ann", able: Map(), known_by: Set() }
+  expect Piece("Solo", [lead]) fails Miscast.not_able("Ann", "Lead")
 }
 
 test "a plan takes the sum of its lessons' hours" {

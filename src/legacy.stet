@@ -40,6 +40,12 @@ spec fn Listing.has_prices_of(self, part: Part) -> Bool {
   every dancer: Text { part.able.get(dancer)?.units == @able.get(dancer)?.units }
 }
 
+spec fn is_known_as_in(part: Part, entry: PartEntry) -> Bool {
+  every dancer: Text {
+    part.known_by.has(dancer) == any name in entry.known_by { name == dancer }
+  }
+}
+
 // Returns a piece with its lists and prices, and the old module's plan for it.
 pub fn consult(dancers: [Dancer], entry: PieceEntry) -> (Piece, Plan) {
   claim if succeeds {
@@ -53,6 +59,7 @@ pub fn consult(dancers: [Dancer], entry: PieceEntry) -> (Piece, Plan) {
       and every at, part in result.0.parts {
         part.name == entry.parts[at].name
           and part.dancer == entry.parts[at].dancer
+          and is_known_as_in(part, entry.parts[at])
           and answer[at].has_prices_of(part)
           and result.1.lessons[at]?.dancer == answer[at].understudy
       }
@@ -78,13 +85,15 @@ fn listed_part(entry: PartEntry, listing: Listing, dancers: Set<Text>) -> Part {
     result.name == entry.name and result.dancer == entry.dancer and listing.has_prices_of(result)
   }
 
+  claim if succeeds { is_known_as_in(result, entry) }
+
   var able = Map<Text, Price>()
   for dancer, hours in listing.able {
     if not dancers.has(dancer) { fail BadListing.stranger(dancer) }
     able[dancer] = Price.of(hours) else fail BadListing.bad_price(dancer, entry.name)
   }
 
-  Part { name: entry.name, dancer: entry.dancer, able }
+  Part { name: entry.name, dancer: entry.dancer, able, known_by: Set<Text>.of(entry.known_by) }
 }
 
 fn old_lesson(piece: Piece, part: Part, dancer: Str) -> Lesson {

@@ -6,7 +6,7 @@
 import ./arborescence
 import ./casting { Lesson, Piece, Plan }
 import ./reach { Edge }
-import ./recasting { could_be_covered, is_covered, recast, relies_on }
+import ./recasting { could_be_covered, has_rehearsed_cover, is_covered, recast, relies_on }
 
 part proofs/cover, proofs/hours
 
@@ -26,6 +26,9 @@ pub type Proposal {
 
   // An absence is left uncovered only if no amount of rehearsal could cover it.
   claim covers_all_it_could(@piece, @new_plan)
+
+  // Cover that's fully rehearsed is never a gap, and never costs hours again.
+  claim keeps_rehearsed_cover(@piece, @new_plan)
 
   // Each lesson beyond the core covers an absence that the old plan missed, and the core misses
   // too.
@@ -85,6 +88,24 @@ spec fn keeps_old_cover(piece: Piece, plan: Plan, old_plan: Plan) -> Bool {
     is_part_of(part, plan)
       and covers_as_much(piece, part, old_plan)
       and part.units() <= old_plan.units()
+  }
+}
+
+// Some of the plan's lessons are known already, take no hours, and cover all that such lessons can.
+pub spec fn keeps_rehearsed_cover(piece: Piece, plan: Plan) -> Bool {
+  any part: Plan {
+    is_part_of(part, plan) and is_all_rehearsed_cover(piece, part)
+  }
+}
+
+spec fn is_all_rehearsed_cover(piece: Piece, plan: Plan) -> Bool {
+  plan.fits(piece) and every at, lesson in plan.lessons {
+    match lesson {
+      some(given) => piece.parts[at].known_by.has(given.dancer)
+        and given.hours == 0
+        and is_covered(piece, plan, at)
+      none => not has_rehearsed_cover(piece, at)
+    }
   }
 }
 

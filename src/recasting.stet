@@ -37,6 +37,19 @@ pub spec fn could_be_covered(piece: Piece, absent: Int) -> Bool {
   any cast: List<Text> { is_able_cast(piece, absent, cast) }
 }
 
+// Whoever changes part in `cast` knows the new one already, and is listed at no hours for it.
+pub spec fn is_rehearsed_cast(piece: Piece, cast: [Text]) -> Bool {
+  cast.size == piece.parts.size and every at, part in piece.parts {
+    cast[at] == part.dancer or (part.known_by.has(cast[at]) and part.able.get(cast[at])?.units == 0)
+  }
+}
+
+pub spec fn has_rehearsed_cover(piece: Piece, absent: Int) -> Bool {
+  any cast: List<Text> {
+    is_able_cast(piece, absent, cast) and is_rehearsed_cast(piece, cast)
+  }
+}
+
 pub spec fn performs_one_of(piece: Piece, dancer: Text, parts: SpecSet<Int>) -> Bool {
   piece.part_of(dancer) is some(at) and parts.has(at)
 }

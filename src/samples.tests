@@ -1,12 +1,14 @@
 // Short ways to write pieces and plans in tests.
 import ./casting { Lesson, Part, Piece, Plan, Price }
 
-// A part that's named after its usual dancer, and that `others` could learn.
+// A part that's named after its usual dancer, and that `others` could learn. Those who need no
+// hours know it already.
 pub fn part(dancer: Str, others: [(Text, Price)]) -> Part {
   var able = Map<Text, Price>()
   for (other, hours) in others { able[other] = hours }
   able[dancer] = 0
-  Part { name: "{dancer}'s part", dancer, able }
+  known_by = Set.of(others.filter(((_, hours)) => hours == 0).map(((other, _)) => other))
+  Part { name: "{dancer}'s part", dancer, able, known_by }
 }
 
 pub fn piece_of(take parts: List<Part>) -> Piece {

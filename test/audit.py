@@ -49,6 +49,14 @@ def generate(rng, dancer_count, piece_sizes):
     return {"dancers": dancers, "pieces": pieces}
 
 
+def rehearse(rng, company, most):
+    """Has up to `most` dancers know each part, whether or not they're able to perform it."""
+    for piece in company["pieces"]:
+        for part in piece["parts"]:
+            part["known_by"] = [d["name"] for d in rng.sample(company["dancers"], rng.randint(0, most))]
+    return company
+
+
 def is_able(dancer, part):
     return part["only"] in (None, dancer["mode"]) and all(s in dancer["skills"] for s in part["needs"])
 
@@ -106,6 +114,28 @@ class Piece:
         on_stage = set((self.cast | moves).values())
         return moves if len(on_stage) == len(self.parts) and absent not in on_stage else {}
 
+    def knows(self, part, name):
+        return name == self.cast[part] or name in self.parts[part]["known_by"]
+
+    def rehearsed_parts(self):
+        """Returns the parts that can be refilled just by able dancers who know what they'd take."""
+        freed = set()
+        while more := {
+            part
+            for part in self.parts.keys() - freed
+            for name in self.parts[part]["known_by"]
+            if is_able(self.dancers[name], self.parts[part])
+            and (name not in self.part_of or self.part_of[name] in freed)
+        }:
+            freed |= more
+        return freed
+
+    def expect_rehearsed_cover(self, plan):
+        for absent in self.rehearsed_parts():
+            moves = self.chain(plan, absent)
+            is_kept = moves and all(self.knows(part, name) for part, name in moves.items())
+            assert is_kept, f"{self.name}: the rehearsed cover for {absent} was thrown away"
+
     def cast_without(self, plan, away):
         """Hands a part to its learner whenever its dancer is away or needed elsewhere."""
         cast, vacant = dict(self.cast), [self.part_of[name] for name in away if name in self.part_of]
@@ -159,6 +189,7 @@ def audit_piece(piece, lesson_table, absence_table):
 
     assert set(new_gaps) <= set(old_gaps), f"{piece.name} lost cover"
     assert piece.hours(core) <= piece.hours(old_plan), f"{piece.name}'s old cover got dearer"
+    piece.expect_rehearsed_cover(new_plan)
 
     lessons = [[f"== {piece.name} =="], ["Part", "Dancer", "Old learner", "Hours", "New learner", "Hours"]]
     absences = [["Away", "Old plan", "New plan"]]
@@ -325,6 +356,7 @@ class Sheets:
     @staticmethod
     def audit_piece(piece, old, new, table):
         plan = sheet_plan_in(table)
+        piece.expect_rehearsed_cover(plan)
         rows = [[f"== {piece.name} =="], ["Part", "Dancer", "Learner", "Hours", "When away"]]
         for part, dancer in piece.cast.items():
             away = piece.chain_text(piece.chain(plan, part))
@@ -468,3 +500,9 @@ for away in [*([name] for name in names), *(rng.choices(names, k=k) for k in ran
     kinds |= audit_cast_list(company, new_plans, away)
     kinds |= audit_cast_list(company, sheet_plans, away, options)
 assert kinds == {"usual", "one away", "several away", "gap", "clash"}, f"only {kinds} were checked"
+
+# Here much has been rehearsed, so that free lessons tie, and some of them lead nowhere.
+for most in [2, 4, 6]:
+    rehearsed = Sheets(rehearse(rng, generate(rng, 10, [rng.randint(5, 9) for _ in range(100)]), most))
+    rehearsed.audit_promises()
+    rehearsed.audit(0)
