@@ -2,6 +2,7 @@
 
 ## Open questions
 - Should the cast list call on a dancer who is in a part's `known_by`, but isn't its learner in the plan? The ticket only names the plan's recastings, so it doesn't. With several dancers away, or with too few `--hours`, a piece may then say "CAN'T GO ON" though such a dancer could save it.
+- What if another Python module charges hours for a part that's in the dancer's `known_by`? The stand-in never does. The plans go by the module's prices, so rule 15 wouldn't count that part as known.
 
 ## Rules that always hold
 1. Nobody is given a part that they aren't listed as able to perform. Knowing a part never makes anyone able to perform it.
@@ -18,6 +19,7 @@
 12. The sheet names the fewest hours that would cover better, by old cover and then new, unless none would.
 13. With one dancer away, the cast list agrees with that dancer's recastings in the report, or on the sheet for the same hours. Who is away never changes who learns what.
 14. In the cast list, nobody changes part who needn't.
+15. If able dancers who already know the parts that they'd take can cover an absence, the new plan and every sheet cover it that way, with no hours anywhere in its chain.
 
 ## Other rules
 - The stand-in module and the company file are the ones to use.

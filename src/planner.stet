@@ -8,7 +8,7 @@ import ./casting { Lesson, Piece, Plan }
 import ./reach { Edge }
 import ./recasting { could_be_covered, has_rehearsed_cover, is_covered, recast, relies_on }
 
-part proofs/cover, proofs/hours
+part proofs/cover, proofs/hours, proofs/rehearsed
 
 // A new plan for a piece, beside the one that it replaces.
 pub type Proposal {
@@ -124,19 +124,32 @@ pub fn propose(piece: Piece, old_plan: Plan) -> Proposal {
   // Even then, the new cover costs no more than it has to, given the lessons for the old.
   claim is_cheapest_around(piece, result.new_plan, result.core)
 
+  // The rehearsed chains come first. They're free and need no other lesson, so that costs nothing.
+  rehearsed = rehearsed_cover(piece)
+
   // The cheapest plan of all may send an old absence through a costly lesson that only a new
   // absence needs, and so make the old one dearer.
-  cheapest = cheapest_plan(piece, (_, _) => true)
+  cheapest = cheapest_around(piece, rehearsed, _ => true)
+  prove is_cheapest_around(piece, cheapest, rehearsed)
+  prove every other: Plan {
+    if other.fits(piece) and covers_as_much(piece, other, cheapest) {
+      cheapest.units() <= other.units()
+    }
+  } by {
+    rehearsed_chains_cost_nothing(piece, rehearsed, rehearsed, cheapest, other)
+  }
+
   prove is_cheapest(piece, cheapest) by { complete_plan_covers_all(piece, cheapest) }
+
   Proposal.checked(piece, old_plan, cheapest)
-    else Proposal.checked(piece, old_plan, old_absences_first(piece, old_plan))
+    else Proposal.checked(piece, old_plan, old_absences_first(piece, old_plan, rehearsed))
     else never
 }
 
 // Returns none if the new plan would lose any of the old one's cover, or take longer over it.
 fn Proposal.checked(piece: Piece, old_plan: Plan, new_plan: Plan) -> Proposal? {
   require old_plan.fits(piece), new_plan.fits(piece)
-  proved require is_complete(piece, new_plan)
+  proved require is_complete(piece, new_plan), keeps_rehearsed_cover(piece, new_plan)
   claim if keeps_old_cover(piece, new_plan, old_plan) { result is not none }
   claim if result is some(made) {
     identical(made.piece, piece) and made.old_plan == old_plan and made.new_plan == new_plan
@@ -201,11 +214,26 @@ fn lessons_for(piece: Piece, plan: Plan, absences: Set<Size>) -> Plan {
   Plan { lessons }
 }
 
+// Covers all that can be covered by dancers who already know the parts that they'd take.
+fn rehearsed_cover(piece: Piece) -> Plan {
+  claim is_all_rehearsed_cover(piece, result)
+
+  plan = cheapest_plan(piece, (at, lesson) => {
+    lesson.hours == 0 and piece.parts.get(at) is some(part) and part.known_by.has(lesson.dancer)
+  })
+
+  proof no_rehearsed_cover_is_missed(piece, plan)
+  plan
+}
+
 // Covers the old absences as cheaply as their own parts allow, and then adds the rest around them.
-// The old plan is one of the choices in that first round, so the round can't cost more.
-fn old_absences_first(piece: Piece, old_plan: Plan) -> Plan {
+// One choice in that first round is the old plan with the rehearsed chains in it, so the round
+// can't cost more.
+fn old_absences_first(piece: Piece, old_plan: Plan, rehearsed: Plan) -> Plan {
   proved require old_plan.fits(piece), old_plan.has_only_spares(piece)
+  proved require is_all_rehearsed_cover(piece, rehearsed)
   claim is_complete(piece, result) and keeps_old_cover(piece, result, old_plan)
+  claim is_part_of(rehearsed, result)
   claim every core: Plan {
     if is_part_of(core, result) and covers_as_much(piece, core, old_plan) {
       is_cheapest_around(piece, result, core)
@@ -217,14 +245,76 @@ fn old_absences_first(piece: Piece, old_plan: Plan) -> Plan {
     recasting.chain_extends(piece, old_plan, at)
   }
 
-  first = cheapest_plan(piece, (at, _) => old_absences.has(at))
-  plan = cheapest_plan(
-    piece,
-    (at, lesson) => first.lessons.get(at) is not some(some(given)) or given == lesson,
-  )
-  proof first_round_is_kept(piece, first, plan)
-  prove covers_as_much(piece, first, old_plan) and covers_as_much(piece, old_plan, first)
-  prove is_part_of(first, plan) and first.units() <= old_plan.units()
+  first = cheapest_around(piece, rehearsed, at => old_absences.has(at))
+  proof rehearsed_chains_fit_in(piece, rehearsed, old_plan)
+  prove covers_as_much(piece, first, old_plan)
+  prove every both: Plan {
+    if is_overlay(rehearsed, old_plan, both)
+        and both.fits(piece)
+        and covers_as_much(piece, both, rehearsed)
+        and covers_as_much(piece, both, old_plan) {
+      first.units() <= both.units()
+    }
+  } by {
+    prove is_part_of(rehearsed, both)
+    prove covers_as_much(piece, both, first)
+  }
+
+  prove first.units() <= old_plan.units()
+  plan = cheapest_around(piece, first, _ => true)
+  prove is_cheapest_around(piece, plan, first)
+  prove every core: Plan {
+    every other: Plan {
+      if is_part_of(core, plan)
+          and covers_as_much(piece, core, old_plan)
+          and other.fits(piece)
+          and is_part_of(core, other)
+          and covers_as_much(piece, other, plan) {
+        plan.units() <= other.units()
+      }
+    }
+  } by {
+    prove every at in 0..piece.parts.size {
+      if old_absences.has(at) { core.lessons[at] is not none }
+    }
+
+    rehearsed_chains_cost_nothing(piece, rehearsed, first, plan, other)
+  }
+
+  plan
+}
+
+spec fn adds_only(plan: Plan, base: Plan, is_wanted: fn(Size) -> Bool) -> Bool {
+  every at, lesson in plan.lessons {
+    lesson is none or base.lessons.get(at) is some(some(_)) or is_wanted(at)
+  }
+}
+
+// Keeps `base`'s lessons, and covers all that it can of the other wanted parts in the fewest hours.
+fn cheapest_around(piece: Piece, base: Plan, is_wanted: fn(Size) -> Bool) -> Plan {
+  proved require base.fits(piece), has_no_idle_lesson(piece, base)
+  claim result.fits(piece) and has_no_idle_lesson(piece, result) and is_part_of(base, result)
+  claim adds_only(result, base, is_wanted)
+  claim every other: Plan {
+    if other.fits(piece)
+        and is_part_of(base, other)
+        and adds_only(other, base, is_wanted)
+        and covers_as_much(piece, other, result) {
+      result.units() <= other.units()
+    }
+  }
+
+  claim every at, part in piece.parts {
+    if result.lessons[at] is none and is_wanted(at) {
+      every dancer, _ in part.able { is_tied_down(piece, result, dancer) }
+    }
+  }
+
+  plan = cheapest_plan(piece, (at, lesson) => {
+    if base.lessons.get(at) is some(some(given)) { given == lesson } else { is_wanted(at) }
+  })
+
+  proof first_round_is_kept(piece, base, plan)
   plan
 }
 

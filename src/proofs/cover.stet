@@ -100,7 +100,7 @@ proof fn complete_plan_covers_all(piece: Piece, plan: Plan) {
   }
 }
 
-// The first round's lessons reach the spare dancers by themselves, so the second can't drop any.
+// An earlier round's lessons reach the spare dancers by themselves, so the next can't drop any.
 proof fn first_round_is_kept(piece: Piece, first: Plan, plan: Plan) {
   require first.fits(piece), plan.fits(piece), has_no_idle_lesson(piece, first)
   require every at, lesson in first.lessons {
