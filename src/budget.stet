@@ -110,6 +110,11 @@ pub fn choose(proposals: [Proposal], hours: Hours) -> Schedule {
     every number, plan in result.plans { keeps_old_cover(proposals[number], plan) }
   }
 
+  // However few the hours, cover that's fully rehearsed is kept, and takes none of them.
+  claim every number, plan in result.plans {
+    planner.keeps_rehearsed_cover(proposals[number].piece, plan)
+  }
+
   choices = all_choices(proposals).choices
   best = best_within(choices, hours)
   better = choices
@@ -123,6 +128,12 @@ pub fn choose(proposals: [Proposal], hours: Hours) -> Schedule {
   spec cores = proposals.map(proposal => proposal.core)
   prove are_drawn_from(proposals, cores)
   proof cores_keep_most(proposals, cores, plans, plans.size)
+  prove every number, plan in plans {
+    planner.keeps_rehearsed_cover(proposals[number].piece, plan)
+  } by {
+    best_keeps_rehearsed_cover(proposals, plans, number)
+  }
+
   Schedule { plans, tally: best.tally, better_hours: better?.tally.hours }
 }
 

@@ -50,7 +50,7 @@ pub type Proposal {
   // The company never rehearses longer just to cover what it covered before.
   claim if covers_as_much(@piece, @old_plan, @new_plan) { @new_plan.units() <= @old_plan.units() }
 
-spec fn covers_as_much(piece: Piece, plan: Plan, other: Plan) -> Bool {
+pub spec fn covers_as_much(piece: Piece, plan: Plan, other: Plan) -> Bool {
   every absent in 0..piece.parts.size {
     if is_covered(piece, other, absent) { is_covered(piece, plan, absent) }
   }
@@ -77,7 +77,7 @@ spec fn is_cheapest_around(piece: Piece, plan: Plan, base: Plan) -> Bool {
   }
 }
 
-spec fn is_part_of(part: Plan, whole: Plan) -> Bool {
+pub spec fn is_part_of(part: Plan, whole: Plan) -> Bool {
   part.lessons.size == whole.lessons.size
     and every at, lesson in part.lessons { lesson is none or lesson == whole.lessons[at] }
 }
@@ -98,7 +98,7 @@ pub spec fn keeps_rehearsed_cover(piece: Piece, plan: Plan) -> Bool {
   }
 }
 
-spec fn is_all_rehearsed_cover(piece: Piece, plan: Plan) -> Bool {
+pub spec fn is_all_rehearsed_cover(piece: Piece, plan: Plan) -> Bool {
   plan.fits(piece) and every at, lesson in plan.lessons {
     match lesson {
       some(given) => piece.parts[at].known_by.has(given.dancer)

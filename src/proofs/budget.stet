@@ -147,3 +147,109 @@ proof fn cores_keep_most(proposals: [Proposal], cores: [Plan], plans: [Plan], co
 
   if count > 0 { cores_keep_most(proposals, cores, plans, count - 1) }
 }
+
+// A choice that lacked a rehearsed lesson would be beaten by putting the rehearsed chains in.
+proof fn best_keeps_rehearsed_cover(proposals: [Proposal], plans: [Plan], number: Size) {
+  spec score = total_score(proposals, plans)
+
+  require are_drawn_from(proposals, plans), number < plans.size
+  require every others: List<Plan> {
+    if are_drawn_from(proposals, others) and total_score(proposals, others).units <= score.units {
+      not total_score(proposals, others).beats(score)
+    }
+  }
+
+  claim planner.keeps_rehearsed_cover(proposals[number].piece, plans[number])
+
+  proposal = proposals[number]
+  plan = plans[number]
+  prove every other: Plan {
+    if is_drawn_from(proposal, other) and other.units() <= plan.units() {
+      not plan_score(proposal, other).beats(plan_score(proposal, plan))
+    }
+  } by {
+    prove are_drawn_from(proposals, plans.with_item_at(number, other))
+    one_plan_changes(proposals, plans, plans.with_item_at(number, other), number, plans.size)
+  }
+
+  prove every rehearsed: Plan {
+    if planner.is_part_of(rehearsed, proposal.new_plan)
+        and planner.is_all_rehearsed_cover(proposal.piece, rehearsed) {
+      planner.is_part_of(rehearsed, plan)
+    }
+  } by {
+    planner.rehearsed_chains_fit_in(proposal.piece, rehearsed, plan)
+    prove every both: Plan {
+      if planner.is_overlay(rehearsed, plan, both)
+          and both.fits(proposal.piece)
+          and both.units() <= plan.units()
+          and planner.covers_as_much(proposal.piece, both, rehearsed)
+          and planner.covers_as_much(proposal.piece, both, plan) {
+        planner.is_part_of(rehearsed, plan)
+      }
+    } by {
+      prove is_drawn_from(proposal, both)
+      overlay_scores_better(proposal, rehearsed, plan, both, plan.lessons.size)
+    }
+  }
+}
+
+proof fn one_plan_changes(
+  proposals: [Proposal],
+  plans: [Plan],
+  others: [Plan],
+  number: Size,
+  count: Size,
+) {
+  spec before = score_before(proposals, plans, count)
+  spec after = score_before(proposals, others, count)
+
+  require plans.size == others.size == proposals.size, count <= plans.size, number < plans.size
+  require every at, plan in plans { at == number or others[at] == plan }
+
+  claim if count <= number {
+    after == before
+  } else {
+    after.plus(plan_score(proposals[number], plans[number]))
+      == before.plus(plan_score(proposals[number], others[number]))
+  }
+
+  if count > 0 {
+    one_plan_changes(proposals, plans, others, number, count - 1)
+  }
+}
+
+proof fn overlay_scores_better(
+  proposal: Proposal,
+  rehearsed: Plan,
+  plan: Plan,
+  both: Plan,
+  count: Size,
+) {
+  spec piece = proposal.piece
+  spec parts = range_list(0, count)
+  spec kept = parts.count(
+    at => is_covered(piece, both, at) and is_covered(piece, proposal.old_plan, at)
+  ) - parts.count(at => is_covered(piece, plan, at) and is_covered(piece, proposal.old_plan, at))
+  spec added = parts.count(
+    at => is_covered(piece, both, at) and not is_covered(piece, proposal.old_plan, at)
+  )
+    - parts.count(
+      at => is_covered(piece, plan, at) and not is_covered(piece, proposal.old_plan, at)
+    )
+  spec fewer =
+    parts.count(at => departs(proposal, plan, at)) - parts.count(at => departs(proposal, both, at))
+
+  require planner.is_part_of(rehearsed, proposal.new_plan),
+    planner.is_all_rehearsed_cover(piece, rehearsed)
+  require planner.is_overlay(rehearsed, plan, both), count <= piece.parts.size
+  require planner.covers_as_much(piece, both, rehearsed), planner.covers_as_much(piece, both, plan)
+
+  claim kept >= 0 and added >= 0 and fewer >= 0
+  claim kept + added + fewer > 0 or every at in 0..count { both.lessons[at] == plan.lessons[at] }
+
+  if count > 0 {
+    overlay_scores_better(proposal, rehearsed, plan, both, count - 1)
+    recasting.chain_shortens(piece, plan, count - 1)
+  }
+}

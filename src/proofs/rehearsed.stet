@@ -33,7 +33,7 @@ pub spec fn is_overlay(base: Plan, plan: Plan, both: Plan) -> Bool {
   }
 }
 
-pub proof fn overlay_is_no_worse(piece: Piece, rehearsed: Plan, plan: Plan, both: Plan) {
+proof fn overlay_is_no_worse(piece: Piece, rehearsed: Plan, plan: Plan, both: Plan) {
   require is_all_rehearsed_cover(piece, rehearsed), plan.fits(piece)
   require is_overlay(rehearsed, plan, both)
   claim both.fits(piece) and both.units() <= plan.units()
@@ -69,7 +69,7 @@ pub proof fn overlay_is_no_worse(piece: Piece, rehearsed: Plan, plan: Plan, both
 }
 
 // Any plan can take in the rehearsed chains, and cover as much in no more hours.
-proof fn rehearsed_chains_fit_in(piece: Piece, rehearsed: Plan, plan: Plan) {
+pub proof fn rehearsed_chains_fit_in(piece: Piece, rehearsed: Plan, plan: Plan) {
   require is_all_rehearsed_cover(piece, rehearsed), plan.fits(piece)
   claim any both: Plan {
     is_overlay(rehearsed, plan, both)
