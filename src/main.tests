@@ -884,3 +884,32 @@ test "no hours are spent on an absence that a rehearsed chain covers" {
 
     """
 }
+
+test "the cast list says who has yet to learn their part" {
+  // The lessons on the example's sheet for 14 hours have been given.
+  taught = example
+    .replace(`"Bo", "minutes": 4`, `"Bo", "minutes": 4, "known_by": ["Cleo"]`)
+    .replace(`"minutes": 3`, `"minutes": 3, "known_by": ["Finn"]`)
+    .replace(`"minutes": 6`, `"minutes": 6, "known_by": ["Bo"]`)
+
+  expect run_without(["Amara"], taught, hours: "14") == 0
+  expect Stdout.out == """
+    == Estuary ==
+    Part   Tonight  Usually
+    Tide   Bo       Amara
+    Eddy   Cleo     Bo
+    Reed   Finn     Cleo
+    Heron  Dev
+    Bo has yet to learn Tide.
+
+    == Night Shift ==
+    Part    Tonight  Usually
+    Porter  Esme
+    Baker   Finn
+    Radio   Dev
+
+    == All pieces ==
+    Pieces that can go on: 2 of 2
+
+    """
+}
