@@ -402,6 +402,12 @@ def audit_cast_list(company, plans, away, options=()):
         for part, name in cast.items():
             assert is_able(dancers[name], piece.parts[part]), (piece.name, part, name)
             rows.append([part, name] if name == piece.cast[part] else [part, name, piece.cast[part]])
+        for part, name in cast.items():
+            if not piece.knows(part, name):
+                rows.append([f"{name} has yet to learn {part}."])
+                kinds.add("yet to learn")
+            elif name != piece.cast[part]:
+                kinds.add("learned")
         expect_table(section, rows)
         kinds.add(["usual", "one away", "several away"][min(len(missing), 2)])
         going_on += 1
@@ -499,7 +505,8 @@ assert sheet_plans != new_plans, "the hours should be too few for the new plan"
 for away in [*([name] for name in names), *(rng.choices(names, k=k) for k in range(2, 8)), names]:
     kinds |= audit_cast_list(company, new_plans, away)
     kinds |= audit_cast_list(company, sheet_plans, away, options)
-assert kinds == {"usual", "one away", "several away", "gap", "clash"}, f"only {kinds} were checked"
+expected_kinds = {"usual", "one away", "several away", "gap", "clash", "learned", "yet to learn"}
+assert kinds == expected_kinds, f"only {kinds} were checked"
 
 # Here much has been rehearsed, so that free lessons tie, and some of them lead nowhere.
 for most in [2, 4, 6]:
