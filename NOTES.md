@@ -7,7 +7,7 @@
 ## Rules that always hold
 1. Nobody is given a part that they aren't listed as able to perform. Knowing a part never makes anyone able to perform it.
 2. Nobody performs two parts in one piece, though a dancer may learn several.
-3. A recasting, or a piece's table in the cast list, fills every part with someone who is there and has learned it.
+3. A recasting, or a piece's table in the cast list, fills every part with someone who is there, and who knows it or is its learner in the plan.
 4. Every absence that the old plan covered is still covered, unless `--hours` is too few for that. The report's "Hours for the old cover" are always enough.
 5. Covering those absences never takes more rehearsal hours than it did, counting every link of their chains. Hours in all may rise, but only for cover that the old plan lacked.
 6. An absence is left uncovered only if no amount of rehearsal could cover it, or `--hours` is too few.
@@ -20,6 +20,7 @@
 13. With one dancer away, the cast list agrees with that dancer's recastings in the report, or on the sheet for the same hours. Who is away never changes who learns what.
 14. In the cast list, nobody changes part who needn't.
 15. If able dancers who already know the parts that they'd take can cover an absence, the new plan and every sheet cover it that way, with no hours anywhere in its chain.
+16. Nobody is cast in a part that they haven't learned unless the list says so. A part has been learned by its usual dancer and by those in its `known_by`, whatever its price.
 
 ## Other rules
 - The stand-in module and the company file are the ones to use.

@@ -4,6 +4,8 @@ Tide   Amara
 Eddy   Bo
 Reed   Finn     Cleo
 Heron  Cleo     Dev
+Finn has yet to learn Reed.
+Cleo has yet to learn Heron.
 
 == Night Shift ==
 CAN'T GO ON with Dev away.

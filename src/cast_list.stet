@@ -19,7 +19,7 @@ pub fn render(company: Company, proposals: [Proposal], hours: Hours?, away: Set<
   for number, proposal in proposals {
     piece = proposal.piece
     if tonight.cast_without(piece, plans[number], away) is some(cast) {
-      sections.push("== {piece.name} ==\n{cast_table(piece, cast)}")
+      sections.push("== {piece.name} ==\n{cast_table(piece, cast)}{warnings(piece, cast)}")
       going_on += 1
     } else {
       missing = piece.parts.map(part => part.dancer).filter(dancer => away.has(dancer))
@@ -41,4 +41,16 @@ fn cast_table(piece: Piece, cast: [Text]) -> Text {
   }
 
   unicode.format_table(rows, [])
+}
+
+// A line for each part whose dancer tonight hasn't learned it.
+fn warnings(piece: Piece, cast: [Text]) -> Text {
+  var lines = ""
+  for at, part in piece.parts {
+    if cast[at] != part.dancer and not part.known_by.has(cast[at]) {
+      lines.add("{cast[at]} has yet to learn {part.name}.\n")
+    }
+  }
+
+  lines
 }

@@ -629,6 +629,8 @@ test "a piece with its usual cast still has a section" {
     Eddy   Cleo     Bo
     Reed   Finn     Cleo
     Heron  Dev
+    Cleo has yet to learn Eddy.
+    Finn has yet to learn Reed.
 
     == Night Shift ==
     Part    Tonight  Usually
@@ -651,12 +653,16 @@ test "the order of those who are away doesn't matter, and a name given twice cou
     Eddy   Cleo     Bo
     Reed   Finn     Cleo
     Heron  Dev
+    Bo has yet to learn Tide.
+    Cleo has yet to learn Eddy.
+    Finn has yet to learn Reed.
 
     == Night Shift ==
     Part    Tonight  Usually
     Porter  Bo       Esme
     Baker   Finn
     Radio   Dev
+    Bo has yet to learn Porter.
 
     == All pieces ==
     Pieces that can go on: 2 of 2
@@ -704,6 +710,9 @@ test "two absences from one piece are both covered, and slips are still pointed 
     Wake  Esme     Bo
     Mast  Finn     Cleo Marie
     Gull  Dev
+    Bo has yet to learn Buoy.
+    Esme has yet to learn Wake.
+    Finn has yet to learn Mast.
 
     == All pieces ==
     Pieces that can go on: 1 of 1
@@ -739,6 +748,8 @@ test "the cast list makes the new plan's recasting" {
     Part    Tonight  Usually
     Call    Bo       Amara
     Answer  Esme     Bo
+    Bo has yet to learn Call.
+    Esme has yet to learn Answer.
 
     == All pieces ==
     Pieces that can go on: 1 of 1
@@ -753,6 +764,7 @@ test "with hours, the cast list makes the sheet's recasting instead" {
     Part    Tonight  Usually
     Call    Esme     Amara
     Answer  Bo
+    Esme has yet to learn Call.
 
     == All pieces ==
     Pieces that can go on: 1 of 1
