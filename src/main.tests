@@ -925,3 +925,75 @@ test "the cast list says who has yet to learn their part" {
 
     """
 }
+
+fn with_two_bakers() -> Text { example.replace(`["Cleo"]`, `["Cleo", "Amara"]`) }
+
+test "a spare dancer who knows the part saves the piece when its learner is away" {
+  expect run_without(["Finn", "Amara"], with_two_bakers()) == 0
+  expect Stdout.out.ends_with("""
+    == Night Shift ==
+    Part    Tonight  Usually
+    Porter  Esme
+    Baker   Cleo     Finn
+    Radio   Dev
+
+    == All pieces ==
+    Pieces that can go on: 1 of 2
+
+    """)
+}
+
+test "of the dancers who know a part, the one who makes the fewest changes takes it" {
+  company = """
+    \{"dancers": [
+      \{"name": "Ann", "mode": "standing", "skills": ["lifts"]},
+      \{"name": "Cy", "mode": "standing", "skills": ["lifts"]},
+      \{"name": "Bo", "mode": "standing", "skills": ["lifts"]},
+      \{"name": "Di", "mode": "standing"},
+      \{"name": "Sam", "mode": "standing", "skills": ["lifts"]},
+      \{"name": "Tia", "mode": "standing", "hours_per_minute": 0.5},
+      \{"name": "Uma", "mode": "wheelchair"}],
+     "pieces": [
+      \{"name": "Orchard", "parts": [
+        \{"name": "Root", "dancer": "Ann", "minutes": 6, "needs": ["lifts"],
+         "known_by": ["Uma", "Cy", "Sam", "Bo"]},
+        \{"name": "Bough", "dancer": "Cy", "minutes": 5, "known_by": ["Di"]},
+        \{"name": "Leaf", "dancer": "Di", "minutes": 3, "known_by": ["Tia"]},
+        \{"name": "Pip", "dancer": "Bo", "minutes": 4}]}]}
+    """
+
+  expect run_without(each(["Ann", "Sam"], ["Sam", "Ann"]), company) == 0
+  expect Stdout.out == """
+    == Orchard ==
+    Part   Tonight  Usually
+    Root   Bo       Ann
+    Bough  Cy
+    Leaf   Di
+    Pip    Tia      Bo
+    Tia has yet to learn Pip.
+
+    == All pieces ==
+    Pieces that can go on: 1 of 1
+
+    == Worth checking ==
+    Orchard: Uma knows Root, but isn't listed as able to perform it.
+
+    """
+}
+
+test "with hours, the cast list may fill a gap that the sheet shows" {
+  company = rehearsed_trio.replace(`, "known_by": ["Dev"]`, "")
+  expect run_without(["Amara"], company, hours: "3") == 0
+  expect Stdout.out == """
+    == Estuary ==
+    Part  Tonight  Usually
+    Tide  Cleo     Amara
+    Eddy  Bo
+    Reed  Dev      Cleo
+    Dev has yet to learn Reed.
+
+    == All pieces ==
+    Pieces that can go on: 1 of 1
+
+    """
+}
