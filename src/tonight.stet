@@ -4,9 +4,21 @@ import ./recasting { Moves, are_forced, can_go_on, cast_after, recast }
 
 part proofs/tonight
 
-// Every part has someone who is there, is listed as able to perform it, and either usually does or
-// learns it. Nobody has two parts.
+// Every part has someone who is there, is listed as able to perform it, and usually does, learns it
+// in the plan or knows it already. Nobody has two parts.
 spec fn is_workable(piece: Piece, plan: Plan, away: Set<Text>, cast: [Text]) -> Bool {
+  cast.size == piece.parts.size == plan.lessons.size and every at, part in piece.parts {
+    not away.has(cast[at])
+      and part.able.has(cast[at])
+      and (cast[at] == part.dancer
+        or plan.lessons[at]?.dancer == cast[at]
+        or part.known_by.has(cast[at]))
+      and every other in 0..cast.size { other == at or cast[other] != cast[at] }
+  }
+}
+
+// Like `is_workable`, but with only the usual dancers and the plan's learners.
+spec fn is_planned(piece: Piece, plan: Plan, away: Set<Text>, cast: [Text]) -> Bool {
   cast.size == piece.parts.size == plan.lessons.size and every at in 0..cast.size {
     not away.has(cast[at])
       and piece.parts[at].able.has(cast[at])
@@ -15,10 +27,10 @@ spec fn is_workable(piece: Piece, plan: Plan, away: Set<Text>, cast: [Text]) -> 
   }
 }
 
-// Wherever `cast` differs from the usual one, every workable cast differs in the same way.
+// Wherever `cast` differs from the usual one, every planned cast differs in the same way.
 spec fn has_only_forced_changes(piece: Piece, plan: Plan, away: Set<Text>, cast: [Text]) -> Bool {
   cast.size == piece.parts.size and every other: List<Text> {
-    if is_workable(piece, plan, away, other) {
+    if is_planned(piece, plan, away, other) {
       every at, part in piece.parts { cast[at] == part.dancer or cast[at] == other[at] }
     }
   }
@@ -27,9 +39,9 @@ spec fn has_only_forced_changes(piece: Piece, plan: Plan, away: Set<Text>, cast:
 // Returns the dancer of each part, or none if the piece can't go on.
 pub fn cast_without(piece: Piece, plan: Plan, away: Set<Text>) -> List<Text>? {
   require plan.fits(piece)
-  claim if result is some(cast) { is_workable(piece, plan, away, cast) }
+  claim if result is some(cast) { is_planned(piece, plan, away, cast) }
 
-  // A piece is never called off if the plan's lessons would let it go on.
+  // A piece is never called off if those who are there could fill it.
   claim if result is none {
     every cast: List<Text> { not is_workable(piece, plan, away, cast) }
   }
@@ -47,7 +59,7 @@ pub fn cast_without(piece: Piece, plan: Plan, away: Set<Text>) -> List<Text>? {
 
     if not away.has(part.dancer) { continue }
     prove every other: List<Text> {
-      if is_workable(piece, plan, away, other) { can_go_on(piece, plan, absent, other) }
+      if is_planned(piece, plan, away, other) { can_go_on(piece, plan, absent, other) }
     }
 
     moves = try recast(piece, plan, absent)
@@ -98,6 +110,6 @@ pub proof fn one_absence_agrees(piece: Piece, plan: Plan, away: Set<Text>, dance
   }
 
   if piece.part_of(dancer) is none {
-    prove is_workable(piece, plan, away, piece.parts.map(part => part.dancer))
+    prove is_planned(piece, plan, away, piece.parts.map(part => part.dancer))
   }
 }

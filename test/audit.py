@@ -6,7 +6,7 @@ that follows from them are worked out again from the company, by the rules in RE
 import the program's Python, or a slip there would be in both.
 
 Likewise, the only thing taken from a sheet is which of those learners it chose. A cast list is
-worked out in full from the report's or the sheet's learners.
+worked out from the report's or the sheet's learners, apart from its choice between casts that tie.
 """
 import itertools
 import json
@@ -149,6 +149,20 @@ class Piece:
             if name in self.part_of:
                 vacant.append(self.part_of[name])
         return cast
+
+    def candidates(self, plan, part):
+        return {name for name in self.able(part) if self.knows(part, name) or name == plan.get(part)}
+
+    def fewest_changes(self, plan, away):
+        """Tries every set of dancers, one part after another. Returns None if there's no cast."""
+        fewest = {frozenset(): 0}
+        for part, usual in self.cast.items():
+            here, before, fewest = self.candidates(plan, part) - set(away), fewest, {}
+            for on_stage, count in before.items():
+                for name in here - on_stage:
+                    more, changes = on_stage | {name}, count + (name != usual)
+                    fewest[more] = min(changes, fewest.get(more, changes))
+        return min(fewest.values(), default=None)
 
     def chain_text(self, moves):
         return ", ".join(
@@ -381,6 +395,9 @@ def audit_cast_list(company, plans, away, options=()):
     """Checks every line of a cast list. Returns the kinds of section that it had."""
     command = [os.environ["PROGRAM"], "company.json", *options]
     printed = subprocess.check_output(command + [f"--away={name}" for name in away], text=True)
+    if len(away) > 1:
+        again = subprocess.check_output(command + [f"--away={name}" for name in away[::-1]], text=True)
+        assert again == printed, "the order of --away changed the cast list"
     ending = worth_checking(company)
     assert printed.endswith(ending), f"expected the cast list to end with {ending}"
     *sections, totals = printed.removesuffix(ending).split("\n\n")
@@ -391,6 +408,12 @@ def audit_cast_list(company, plans, away, options=()):
         piece = Piece(dancers, entry)
         missing = [name for name in piece.cast.values() if name in away]
         cast = piece.cast_without(plan, set(away))
+        if cast is None and (fewest := piece.fewest_changes(plan, away)) is not None:
+            assert "CAN'T GO ON" not in section, f"{piece.name} could go on with {fewest} changes"
+            cast = {part: row[1] for part, row in zip(piece.parts, rows_of(section)[2:])}
+            assert all(name in piece.candidates(plan, part) for part, name in cast.items()), section
+            assert sum(name != piece.cast[part] for part, name in cast.items()) == fewest, section
+            kinds.add("saved")
         if cast is None:
             assert section == f"== {piece.name} ==\nCAN'T GO ON with {', '.join(missing)} away.", section
             is_clash = all(piece.chain(plan, piece.part_of[name]) for name in missing)
@@ -495,17 +518,18 @@ for phrase in ["moves to", "too few hours", "nobody else is able", "nobody able 
     assert any(phrase in sheet for sheet in sheets), f"no sheet had {phrase!r} to check"
 
 kinds = set()
-company = generate(rng, 12, [rng.randint(1, 11) for _ in range(40)])
-names = [dancer["name"] for dancer in company["dancers"]]
-new_plans = new_plans_in(company, audit(company))
-options = ["--hours", "700"]
-sheet = subprocess.check_output([os.environ["PROGRAM"], "company.json", *options], text=True)
-sheet_plans = [sheet_plan_in(table) for table in sheet.split("\n\n")[: len(new_plans)]]
-assert sheet_plans != new_plans, "the hours should be too few for the new plan"
-for away in [*([name] for name in names), *(rng.choices(names, k=k) for k in range(2, 8)), names]:
-    kinds |= audit_cast_list(company, new_plans, away)
-    kinds |= audit_cast_list(company, sheet_plans, away, options)
-expected_kinds = {"usual", "one away", "several away", "gap", "clash", "learned", "yet to learn"}
+for most in [1, 4]:
+    company = rehearse(rng, generate(rng, 12, [rng.randint(1, 11) for _ in range(40)]), most)
+    names = [dancer["name"] for dancer in company["dancers"]]
+    new_plans = new_plans_in(company, audit(company))
+    options = ["--hours", str(700 // most)]
+    sheet = subprocess.check_output([os.environ["PROGRAM"], "company.json", *options], text=True)
+    sheet_plans = [sheet_plan_in(table) for table in sheet.split("\n\n")[: len(new_plans)]]
+    assert sheet_plans != new_plans, "the hours should be too few for the new plan"
+    for away in [*([name] for name in names), *(rng.choices(names, k=k) for k in range(2, 8)), names]:
+        kinds |= audit_cast_list(company, new_plans, away)
+        kinds |= audit_cast_list(company, sheet_plans, away, options)
+expected_kinds = {"usual", "one away", "several away", "gap", "clash", "saved", "learned", "yet to learn"}
 assert kinds == expected_kinds, f"only {kinds} were checked"
 
 # Here much has been rehearsed, so that free lessons tie, and some of them lead nowhere.
