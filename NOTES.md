@@ -1,7 +1,6 @@
 # Notes
 
 ## Open questions
-- Should the cast list call on a dancer who is in a part's `known_by`, but isn't its learner in the plan? The ticket only names the plan's recastings, so it doesn't. With several dancers away, or with too few `--hours`, a piece may then say "CAN'T GO ON" though such a dancer could save it.
 - What if another Python module charges hours for a part that's in the dancer's `known_by`? The stand-in never does. The plans go by the module's prices, so rule 15 wouldn't count that part as known.
 
 ## Rules that always hold
@@ -17,8 +16,8 @@
 10. On the sheet, each part has its new learner, its old learner or nobody, and a lesson is given only if its whole chain is, even a free one. So every recasting works with the sheet's lessons alone.
 11. The sheet's lessons never take more than `--hours`, and no other such choice that fits does better: by the most old cover, then the most new cover, then the fewest hours, then the fewest lessons that aren't in the new plan. So enough hours give exactly the new plan.
 12. The sheet names the fewest hours that would cover better, by old cover and then new, unless none would.
-13. With one dancer away, the cast list agrees with that dancer's recastings in the report, or on the sheet for the same hours. Who is away never changes who learns what.
-14. In the cast list, nobody changes part who needn't.
+13. Where the recastings in the report, or on the sheet for the same hours, work for all who are away from a piece, the cast list keeps them, even if someone who knows a part would make fewer changes. Who is away never changes who learns what.
+14. Otherwise the list may also give a part to anyone who is able and knows it, and the fewest parts change hands. A piece is called off only if those who are there can't fill it with their usual parts, the plan's lessons and the parts that they know and are able to perform.
 15. If able dancers who already know the parts that they'd take can cover an absence, the new plan and every sheet cover it that way, with no hours anywhere in its chain.
 16. Nobody is cast in a part that they haven't learned unless the list says so. A part has been learned by its usual dancer and by those in its `known_by`, whatever its price.
 
@@ -39,7 +38,7 @@
 - `--hours` goes by its value, as the file's numbers do, so 14.500 is 14.5 and 1e2 is 100. If it's given twice, the last counts.
 - A chain on the sheet may mix the two plans, as when a new learner moves over and an old one fills in.
 - The hours that would do better are given even if they're over a million, which `--hours` refuses.
-- With several dancers away, a piece lacks cover if one of their recastings is missing, or if together they'd break rule 2 or 3, by giving someone two parts or calling on someone who is away.
+- If one of a piece's recastings is missing, or together they'd give someone two parts or call on someone who is away, the whole piece is cast afresh, so its other recastings may not be kept. Between casts with as few changes, it doesn't prefer dancers who have rehearsed.
 - "CAN'T GO ON" names only the piece's usual cast, even if it's a spare learner's absence that stops it.
 - The names after `--away` are checked once the whole file has been accepted, so a bad file's message and exit code come first. One message gives all the wrong names, sorted and once each.
 - Whatever follows `--away` is taken as the name, even if it starts with a dash.

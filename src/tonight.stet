@@ -1,6 +1,7 @@
 // Casts a piece for a night on which any number of dancers are away.
-import ./casting { Piece, Plan }
-import ./recasting { Moves, are_forced, can_go_on, cast_after, recast }
+import ./assignment { Opening }
+import ./casting { Lesson, Part, Piece, Plan }
+import ./recasting { Moves, are_forced, can_go_on, cast_after, could_be_covered, recast }
 
 part proofs/tonight
 
@@ -36,18 +37,78 @@ spec fn has_only_forced_changes(piece: Piece, plan: Plan, away: Set<Text>, cast:
   }
 }
 
+spec fn changes(piece: Piece, cast: [Text]) -> Int {
+  range_list(0, piece.parts.size).count(at => cast.get(at) != piece.parts.get(at)?.dancer)
+}
+
 // Returns the dancer of each part, or none if the piece can't go on.
 pub fn cast_without(piece: Piece, plan: Plan, away: Set<Text>) -> List<Text>? {
   require plan.fits(piece)
-  claim if result is some(cast) { is_planned(piece, plan, away, cast) }
+  claim if result is some(cast) { is_workable(piece, plan, away, cast) }
 
   // A piece is never called off if those who are there could fill it.
   claim if result is none {
     every cast: List<Text> { not is_workable(piece, plan, away, cast) }
   }
 
-  // Nobody changes part who needn't.
-  claim if result is some(cast) { has_only_forced_changes(piece, plan, away, cast) }
+  // If the plan's recastings work, they're kept, and nobody changes part whom they don't need.
+  // Otherwise, no workable cast has fewer changes.
+  claim if result is some(cast) {
+    if any planned: List<Text> { is_planned(piece, plan, away, planned) } {
+      is_planned(piece, plan, away, cast) and has_only_forced_changes(piece, plan, away, cast)
+    } else {
+      every other: List<Text> {
+        if is_workable(piece, plan, away, other) { changes(piece, cast) <= changes(piece, other) }
+      }
+    }
+  }
+
+  if planned_cast(piece, plan, away) is some(cast) { return cast }
+  openings = List.filled_by(piece.parts.size, at => {
+    part = piece.parts[at]
+    Opening { usual: part.dancer, candidates: candidates(part, plan.lessons[at]).difference(away) }
+  })
+
+  prove every at, opening in openings {
+    every dancer: Text {
+      opening.candidates.has(dancer)
+        == (is_candidate(piece.parts[at], plan.lessons[at], dancer) and not away.has(dancer))
+    }
+  }
+
+  prove every cast: List<Text> {
+    assignment.fills(openings, cast) == is_workable(piece, plan, away, cast)
+  }
+
+  prove every cast: List<Text> { assignment.changes(openings, cast) == changes(piece, cast) }
+  assignment.fewest_changes(openings)
+}
+
+spec fn is_candidate(part: Part, lesson: Lesson?, dancer: Text) -> Bool {
+  dancer == part.dancer
+    or lesson?.dancer == dancer
+    or (part.known_by.has(dancer) and part.able.has(dancer))
+}
+
+// Those who may be given a part, if they're there.
+fn candidates(part: Part, lesson: Lesson?) -> Set<Text> {
+  claim every dancer: Text { result.has(dancer) == is_candidate(part, lesson, dancer) }
+
+  var dancers = Set<Text>.of([part.dancer])
+  if lesson is some(given) { dancers.add(given.dancer) }
+  dancers.union(part.known_by.filter(dancer => part.able.has(dancer)))
+}
+
+// Makes the plan's recasting for each dancer who is away, or returns none if those don't work.
+fn planned_cast(piece: Piece, plan: Plan, away: Set<Text>) -> List<Text>? {
+  proved require plan.fits(piece)
+  claim if result is some(cast) {
+    is_planned(piece, plan, away, cast) and has_only_forced_changes(piece, plan, away, cast)
+  }
+
+  claim if result is none {
+    every cast: List<Text> { not is_planned(piece, plan, away, cast) }
+  }
 
   var cast = piece.parts.map(part => part.dancer)
   for absent, part in piece.parts {
@@ -96,14 +157,15 @@ fn make_moves(edit cast: List<Text>, moves: Moves) {
   }
 }
 
-// With one dancer away, the cast is that dancer's recasting, or the usual one if they're spare.
+// With one dancer away, the cast is their recasting if they have one, or the usual one if they're
+// spare. If no rehearsal could cover them, the piece is called off.
 pub proof fn one_absence_agrees(piece: Piece, plan: Plan, away: Set<Text>, dancer: Text) {
   require plan.fits(piece), every name: Text { away.has(name) == (name == dancer) }
   claim match piece.part_of(dancer) {
     none =>
       cast_without(piece, plan, away) is some(cast) and cast == piece.parts.map(part => part.dancer)
     some(absent) => match recast(piece, plan, absent) {
-      none => cast_without(piece, plan, away) is none
+      none => could_be_covered(piece, absent) or cast_without(piece, plan, away) is none
       some(moves) =>
         cast_without(piece, plan, away) is some(cast) and cast == cast_after(piece, moves)
     }

@@ -1,3 +1,4 @@
+import random
 import ./samples { part, piece_of, plan_of }
 
 const usual: List<Text> = ["Ann", "Bo", "Cy"]
@@ -36,11 +37,14 @@ test "a chain can't call on anyone who is away" {
   expect trio_cast(["Bo", "Sam", "Tom"], away: ["Ann", each("Bo", "Sam")]) is none
 }
 
-// The model follows no chains. It tries each part with its usual dancer and with its learner.
-fn workable_casts(learners: [Text], away: [Text]) -> List<List<Text>> {
+// The model follows no chains. It tries each part with its usual dancer, with its learner, and with
+// anyone who is given as knowing it.
+fn workable_casts(learners: [Text], away: [Text], knowers: [Text] = []) -> List<List<Text>> {
   var casts: List<List<Text>> = [[]]
   for at, learner in learners {
-    here = [usual[at], learner].filter(name => name != "" and not away.has(name))
+    here = [usual[at], learner, knowers.get(at) else ""].filter(
+      name => name != "" and not away.has(name)
+    )
     casts =
       casts.flat_map(cast => here.filter(name => not cast.has(name)).map(name => cast + [name]))
   }
@@ -48,15 +52,38 @@ fn workable_casts(learners: [Text], away: [Text]) -> List<List<Text>> {
   casts
 }
 
-test "the cast is the workable one with the fewest changes, for every plan and whoever is away" {
+fn all_absences() -> List<List<Text>> {
   var absences: List<List<Text>> = [[]]
   for name in everyone { absences += absences.map(away => away + [name]) }
+  absences
+}
 
+fn moved(cast: [Text]) -> Int { [0, 1, 2].count(at => cast[at] != usual[at]) }
+
+test "the cast is the workable one with the fewest changes, for every plan and whoever is away" {
   choices = everyone + [""]
   learners = [each(choices), each(choices), each(choices)]
-  for away in absences {
-    casts = workable_casts(learners, away)
-    best = casts.min_by(cast => [0, 1, 2].count(at => cast[at] != usual[at]))
-    expect trio_cast(learners, away) == best
+  for away in all_absences() {
+    expect trio_cast(learners, away) == workable_casts(learners, away).min_by(moved)
+  }
+}
+
+test "those who know a part are called on just when the plan's recastings fail" (seed: u64) {
+  var rng = random.new(seed)
+  learners = usual.map(_ => (everyone + [""])[rng.below(6)])
+  knowers = usual.map(_ => everyone[rng.below(5)])
+  piece = piece_of(List.filled_by(3, at => {
+    Part { ..trio().parts[at], known_by: Set.of([knowers[at]]) }
+  }))
+
+  for away in all_absences() {
+    found = cast_without(piece, plan_of(piece, learners), Set.of(away))
+    if trio_cast(learners, away) is some(planned) {
+      expect found == planned
+    } else {
+      casts = workable_casts(learners, away, knowers)
+      expect found.map(cast => moved(cast)) == casts.map(moved).min()
+      expect found is not some(cast) or casts.has(cast)
+    }
   }
 }
