@@ -926,11 +926,13 @@ test "the cast list says who has yet to learn their part" {
     """
 }
 
-fn with_two_bakers() -> Text { example.replace(`["Cleo"]`, `["Cleo", "Amara"]`) }
-
 test "a spare dancer who knows the part saves the piece when its learner is away" {
-  expect run_without(["Finn", "Amara"], with_two_bakers()) == 0
-  expect Stdout.out.ends_with("""
+  company = example.replace(`["Cleo"]`, `["Cleo", "Amara"]`)
+  expect run_without(["Finn", "Amara"], company) == 0
+  expect Stdout.out == """
+    == Estuary ==
+    CAN'T GO ON with Amara, Finn away.
+
     == Night Shift ==
     Part    Tonight  Usually
     Porter  Esme
@@ -940,7 +942,7 @@ test "a spare dancer who knows the part saves the piece when its learner is away
     == All pieces ==
     Pieces that can go on: 1 of 2
 
-    """)
+    """
 }
 
 test "of the dancers who know a part, the one who makes the fewest changes takes it" {
@@ -994,6 +996,22 @@ test "with hours, the cast list may fill a gap that the sheet shows" {
 
     == All pieces ==
     Pieces that can go on: 1 of 1
+
+    """
+}
+
+test "a piece that can't go on also names the others whom it could have called on" {
+  // Esme is only Eddy's old learner, so Estuary doesn't miss her.
+  expect run_without(["Finn", "Bo", "Esme"], example) == 0
+  expect Stdout.out == """
+    == Estuary ==
+    CAN'T GO ON with Bo, Finn away.
+
+    == Night Shift ==
+    CAN'T GO ON with Esme, Finn, Bo away.
+
+    == All pieces ==
+    Pieces that can go on: 0 of 2
 
     """
 }
