@@ -415,7 +415,11 @@ def audit_cast_list(company, plans, away, options=()):
             assert sum(name != piece.cast[part] for part, name in cast.items()) == fewest, section
             kinds.add("saved")
         if cast is None:
-            assert section == f"== {piece.name} ==\nCAN'T GO ON with {', '.join(missing)} away.", section
+            named = re.fullmatch(f"== {piece.name} ==\nCAN'T GO ON with (.*) away\\.", section)[1].split(", ")
+            assert piece.fewest_changes(plan, named) is None, f"those who aren't named could save {section}"
+            on_call = set().union(*(piece.candidates(plan, part) for part in piece.parts))
+            others = [name for name in dancers if name in away and name in on_call - set(missing)]
+            assert named == missing + others, section
             is_clash = all(piece.chain(plan, piece.part_of[name]) for name in missing)
             kinds.add("clash" if is_clash else "gap")
             continue
