@@ -39,6 +39,6 @@
 - A chain on the sheet may mix the two plans, as when a new learner moves over and an old one fills in.
 - The hours that would do better are given even if they're over a million, which `--hours` refuses.
 - If one of a piece's recastings is missing, or together they'd give someone two parts or call on someone who is away, the whole piece is cast afresh, so its other recastings may not be kept. Between casts with as few changes, it doesn't prefer dancers who have rehearsed.
-- "CAN'T GO ON" names only the piece's usual cast, even if it's a spare learner's absence that stops it.
+- "CAN'T GO ON" names every absent dancer whom the piece could call on for any of its parts, even one whose return wouldn't save it.
 - The names after `--away` are checked once the whole file has been accepted, so a bad file's message and exit code come first. One message gives all the wrong names, sorted and once each.
 - Whatever follows `--away` is taken as the name, even if it starts with a dash.

@@ -1,7 +1,7 @@
 // Prints who performs each part tonight, to be pinned up backstage.
 import unicode
 import ./budget
-import ./casting { Hours, Piece }
+import ./casting { Hours, Piece, Plan }
 import ./company { Company }
 import ./planner { Proposal }
 import ./report
@@ -22,7 +22,7 @@ pub fn render(company: Company, proposals: [Proposal], hours: Hours?, away: Set<
       sections.push("== {piece.name} ==\n{cast_table(piece, cast)}{warnings(piece, cast)}")
       going_on += 1
     } else {
-      missing = piece.parts.map(part => part.dancer).filter(dancer => away.has(dancer))
+      missing = whom_to_ring(company, piece, plans[number], away)
       sections.push("== {piece.name} ==\nCAN'T GO ON with {missing.join(", ")} away.\n")
     }
   }
@@ -30,6 +30,17 @@ pub fn render(company: Company, proposals: [Proposal], hours: Hours?, away: Set<
   sections.push("== All pieces ==\nPieces that can go on: {going_on} of {proposals.size}\n")
   if report.slips_section(company, proposals) is some(section) { sections.push(section) }
   sections.join("\n")
+}
+
+// Those who are away from the usual cast, and then from the others whom the piece could call on.
+fn whom_to_ring(company: Company, piece: Piece, plan: Plan, away: Set<Text>) -> List<Text> {
+  reserves = tonight.reserves(piece, plan)
+  var names = piece.parts.map(part => part.dancer)
+  for dancer in company.dancers {
+    if reserves.has(dancer.name) { names.push(dancer.name) }
+  }
+
+  names.filter(name => away.has(name))
 }
 
 fn cast_table(piece: Piece, cast: [Text]) -> Text {

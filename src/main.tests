@@ -725,7 +725,7 @@ test "two absences from one piece are both covered, and slips are still pointed 
 
 test "a piece can't go on if its recastings need someone twice, or someone who is away" {
   // Cleo moves over for either Bo or Dev, and Finn, who is spare in Estuary, fills in behind her.
-  (other, named) = each(("Dev", "Bo, Dev"), ("Cleo", "Bo, Cleo"), ("Finn", "Bo"))
+  (other, named) = each(("Dev", "Bo, Dev"), ("Cleo", "Bo, Cleo"), ("Finn", "Bo, Finn"))
   expect run_without([other, "Bo"], example) == 0
   expect Stdout.out.starts_with("== Estuary ==\nCAN'T GO ON with {named} away.\n\n")
 }

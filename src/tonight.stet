@@ -99,6 +99,28 @@ fn candidates(part: Part, lesson: Lesson?) -> Set<Text> {
   dancers.union(part.known_by.filter(dancer => part.able.has(dancer)))
 }
 
+// Returns the dancers who aren't in a piece, but whom it could call on.
+pub fn reserves(piece: Piece, plan: Plan) -> Set<Text> {
+  require plan.fits(piece)
+  claim every dancer: Text {
+    result.has(dancer)
+      == (piece.part_of(dancer) is none
+        and any at, part in piece.parts { is_candidate(part, plan.lessons[at], dancer) })
+  }
+
+  var dancers = Set<Text>()
+  for at, part in piece.parts {
+    invariant every dancer: Text {
+      dancers.has(dancer)
+        == any done in 0..at { is_candidate(piece.parts[done], plan.lessons[done], dancer) }
+    }
+
+    dancers.add_all(candidates(part, plan.lessons[at]))
+  }
+
+  dancers.filter(dancer => piece.part_of(dancer) is none)
+}
+
 // Makes the plan's recasting for each dancer who is away, or returns none if those don't work.
 fn planned_cast(piece: Piece, plan: Plan, away: Set<Text>) -> List<Text>? {
   proved require plan.fits(piece)
