@@ -1015,3 +1015,36 @@ test "a piece that can't go on also names the others whom it could have called o
 
     """
 }
+
+fn hebrew_example() -> Text {
+  example.replace("Cleo", "נועה").replace("Dev", "דוד לוי").replace("Heron", "אנפה")
+}
+
+test "a Hebrew name has a left-to-right mark on each side, which takes no width" {
+  cleo = "\u{200e}נועה\u{200e}"
+  dev = "\u{200e}דוד לוי\u{200e}"
+  heron = "\u{200e}אנפה\u{200e}"
+  expect run_without(["דוד לוי"], hebrew_example()) == 0
+  expect Stdout.out == """
+    == Estuary ==
+    Part  Tonight  Usually
+    Tide  Amara
+    Eddy  Bo
+    Reed  Finn     {cleo}
+    {heron}  {cleo}     {dev}
+    Finn has yet to learn Reed.
+    {cleo} has yet to learn {heron}.
+
+    == Night Shift ==
+    CAN'T GO ON with {dev} away.
+
+    == All pieces ==
+    Pieces that can go on: 1 of 2
+
+    """
+}
+
+test "an error message has no marks" {
+  expect run_on(hebrew_example().replace(`"dancer": "Bo"`, `"dancer": "נועה"`)) == 1
+  expect Log.lines == ["understudies: in: Estuary: נועה is cast in two parts"]
+}
