@@ -15,6 +15,8 @@ import os
 import random
 import re
 import subprocess
+import sys
+import unicodedata
 from collections import Counter
 from fractions import Fraction
 
@@ -245,7 +247,7 @@ def worth_checking(company):
     for skill in dict.fromkeys(skill for dancer in company["dancers"] for skill in dancer["skills"]):
         if not any(skill in part["needs"] for part in parts):
             names = [dancer["name"] for dancer in company["dancers"] if skill in dancer["skills"]]
-            lines.append(f'No part needs the skill "{skill}" ({", ".join(names)}).\n')
+            lines.append(f'No part needs the skill "{marked(skill)}" ({", ".join(names)}).\n')
     dancers = {dancer["name"]: dancer for dancer in company["dancers"]}
     for piece in company["pieces"]:
         for part in piece["parts"]:
@@ -447,6 +449,36 @@ def new_plans_in(company, report):
     return [new_plan_in(table) for table in report.split("\n\n")[: 2 * len(company["pieces"]) : 2]]
 
 
+def marked(name):
+    is_right_to_left = any(c.isalpha() and unicodedata.bidirectional(c) in ("R", "AL") for c in name)
+    return f"\u200e{name}\u200e" if is_right_to_left else name
+
+
+def audit_marks(rng, company, options):
+    """Checks that giving names other scripts adds just the marks, wherever they're printed.
+
+    Each name and skill is first put between two Qs, by which it can be found in any output.
+    """
+    name_pattern = rf"\b(P?D\d+|Piece \d+|{'|'.join(SKILLS)}|unneeded)\b"
+    plain = re.sub(name_pattern, r"Q\1Q", json.dumps([company, options]))
+    ends = {name: rng.choices("QЖ.٣אبހߊ", k=2) for name in sorted(set(re.findall("Q(.*?)Q", plain)))}
+
+    def renamed(found):
+        return found[1].join(ends[found[1]])
+
+    def output_for(text):
+        company, options = json.loads(text)
+        with open("company.json", "w") as file:
+            json.dump(company, file)
+        return subprocess.check_output([os.environ["PROGRAM"], "company.json", *options], text=True)
+
+    printed = output_for(re.sub("Q(.*?)Q", renamed, plain))
+    expected = re.sub("Q(.*?)Q", lambda found: marked(renamed(found)), output_for(plain))
+    for line, expected_line in zip(printed.split("\n"), expected.split("\n"), strict=True):
+        assert line == expected_line, f"printed {line!a}, expected {expected_line!a}"
+    return printed
+
+
 def hardest_company(rng):
     """Half of the parts are dear old cover, and half are cheap new cover that only D0 can learn.
 
@@ -541,3 +573,18 @@ for most in [2, 4, 6]:
     rehearsed = Sheets(rehearse(rng, generate(rng, 10, [rng.randint(5, 9) for _ in range(100)]), most))
     rehearsed.audit_promises()
     rehearsed.audit(0)
+
+outputs = []
+for _ in range(4):
+    company = rehearse(rng, generate(rng, 10, [rng.randint(3, 9) for _ in range(20)]), 2)
+    company["dancers"][0]["skills"].append("unneeded")
+    for options in [[], ["--hours", "200"], ["--away", "D1", "--away", "D2"]]:
+        outputs.append(audit_marks(rng, company, options))
+for phrase in ["can't do without", "Who learns what", "yet to learn", "CAN'T GO ON", "No part", "knows"]:
+    assert any(phrase in output for output in outputs), f"no output had {phrase!r} to check for marks"
+
+# Python's own tables say which letters are written from right to left.
+letters = [chr(code) for code in range(sys.maxunicode) if chr(code).isalpha()]
+skills = [f"{ord(letter)} {letter}" for letter in letters]
+for start in range(0, len(skills), 5000):
+    audit({"dancers": [{"name": "Ann", "mode": "standing", "skills": skills[start:][:5000]}], "pieces": []})
