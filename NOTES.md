@@ -42,3 +42,4 @@
 - "CAN'T GO ON" names every absent dancer whom the piece could call on for any of its parts, even one whose return wouldn't save it.
 - The names after `--away` are checked once the whole file has been accepted, so a bad file's message and exit code come first. One message gives all the wrong names, sorted and once each.
 - Whatever follows `--away` is taken as the name, even if it starts with a dash.
+- A right-to-left letter is any letter of a right-to-left script. Digits, accents and punctuation don't count, so "Act ٣" gets no marks. A skill's marks go inside its quotes.

@@ -1,8 +1,8 @@
 // Prints who performs each part tonight, to be pinned up backstage.
-import unicode
 import ./budget
 import ./casting { Hours, Piece, Plan }
 import ./company { Company }
+import ./layout { format_table, shown, shown_list }
 import ./planner { Proposal }
 import ./report
 import ./tonight
@@ -18,12 +18,13 @@ pub fn render(company: Company, proposals: [Proposal], hours: Hours?, away: Set<
   var sections = List<Text>(), going_on = 0
   for number, proposal in proposals {
     piece = proposal.piece
+    heading = "== {shown(piece.name)} =="
     if tonight.cast_without(piece, plans[number], away) is some(cast) {
-      sections.push("== {piece.name} ==\n{cast_table(piece, cast)}{warnings(piece, cast)}")
+      sections.push("{heading}\n{cast_table(piece, cast)}{warnings(piece, cast)}")
       going_on += 1
     } else {
       missing = whom_to_ring(company, piece, plans[number], away)
-      sections.push("== {piece.name} ==\nCAN'T GO ON with {missing.join(", ")} away.\n")
+      sections.push("{heading}\nCAN'T GO ON with {shown_list(missing)} away.\n")
     }
   }
 
@@ -46,12 +47,12 @@ fn whom_to_ring(company: Company, piece: Piece, plan: Plan, away: Set<Text>) -> 
 fn cast_table(piece: Piece, cast: [Text]) -> Text {
   var rows: List<List<Text>> = [["Part", "Tonight", "Usually"]]
   for at, part in piece.parts {
-    var row: List<Text> = [part.name, cast[at]]
-    if cast[at] != part.dancer { row.push(part.dancer) }
+    var row: List<Text> = [shown(part.name), shown(cast[at])]
+    if cast[at] != part.dancer { row.push(shown(part.dancer)) }
     rows.push(row)
   }
 
-  unicode.format_table(rows, [])
+  format_table(rows, [])
 }
 
 // A line for each part whose dancer tonight hasn't learned it.
@@ -59,7 +60,7 @@ fn warnings(piece: Piece, cast: [Text]) -> Text {
   var lines = ""
   for at, part in piece.parts {
     if cast[at] != part.dancer and not part.known_by.has(cast[at]) {
-      lines.add("{cast[at]} has yet to learn {part.name}.\n")
+      lines.add("{shown(cast[at])} has yet to learn {shown(part.name)}.\n")
     }
   }
 

@@ -1,7 +1,7 @@
 // Sets the old and the new plans side by side, and tries every absence against both.
-import unicode
 import ./casting { Hours, Lesson, Piece, Plan }
 import ./company { Company }
+import ./layout { format_table, shown, shown_list }
 import ./planner { Proposal }
 import ./recasting { Moves, could_be_covered, is_covered, recast }
 import ./slips
@@ -14,24 +14,24 @@ pub fn render(company: Company, proposals: [Proposal]) -> Text {
 }
 
 fn piece_section(proposal: Proposal) -> Text {
-  "== {proposal.piece.name} ==\n{lesson_table(proposal)}\n{absence_table(proposal)}"
+  "== {shown(proposal.piece.name)} ==\n{lesson_table(proposal)}\n{absence_table(proposal)}"
 }
 
 fn lesson_table(proposal: Proposal) -> Text {
   var rows: List<List<Text>> = [["Part", "Dancer", "Old learner", "Hours", "New learner", "Hours"]]
   for at, part in proposal.piece.parts {
-    var row: List<Text> = [part.name, part.dancer]
+    var row: List<Text> = [shown(part.name), shown(part.dancer)]
     row += lesson_cells(proposal.old_plan.lessons[at])
     row += lesson_cells(proposal.new_plan.lessons[at])
     if proposal.new_plan.lessons[at] != proposal.core.lessons[at] { row.push("for new cover") }
     rows.push(row)
   }
 
-  unicode.format_table(rows, [:left, :left, :left, :right, :left, :right])
+  format_table(rows, [:left, :left, :left, :right, :left, :right])
 }
 
 pub fn lesson_cells(lesson: Lesson?) -> List<Text> {
-  if lesson is some(given) { [given.dancer, given.hours.text()] } else { ["-", "-"] }
+  if lesson is some(given) { [shown(given.dancer), given.hours.text()] } else { ["-", "-"] }
 }
 
 fn absence_table(proposal: Proposal) -> Text {
@@ -41,19 +41,19 @@ fn absence_table(proposal: Proposal) -> Text {
     before = recast(piece, proposal.old_plan, absent).map(moves => chain_text(piece, moves))
     after = recast(piece, proposal.new_plan, absent).map(moves => chain_text(piece, moves))
     rows.push([
-      part.dancer,
+      shown(part.dancer),
       before else "NO COVER",
       after else "NO COVER: {obstacle(piece, absent)}",
     ])
   }
 
-  unicode.format_table(rows, [])
+  format_table(rows, [])
 }
 
 pub fn chain_text(piece: Piece, moves: Moves) -> Text {
   steps = moves.map((at, dancer) => {
     verb = if piece.part_of(dancer) is none { "takes" } else { "moves to" }
-    "{dancer} {verb} {piece.parts[at].name}"
+    "{shown(dancer)} {verb} {shown(piece.parts[at].name)}"
   })
 
   steps.join(", ")
@@ -99,7 +99,7 @@ pub fn Totals.add(edit self, piece: Piece, plan: Plan) {
 
 fn Totals.verdict(self) -> Text {
   if @uncovered_dancers.is_empty() { return "covers any one dancer's absence" }
-  "can't do without {@uncovered_dancers.keys().join(", ")}"
+  "can't do without {shown_list(@uncovered_dancers.keys())}"
 }
 
 fn totals_section(proposals: [Proposal]) -> Text {
@@ -121,7 +121,7 @@ fn totals_section(proposals: [Proposal]) -> Text {
 
   """
     == All pieces ==
-    {unicode.format_table(rows, [:left, :right, :right])}
+    {format_table(rows, [:left, :right, :right])}
     The old plan {before.verdict()}.
     The new plan {after.verdict()}.
 
@@ -131,12 +131,14 @@ fn totals_section(proposals: [Proposal]) -> Text {
 pub fn slips_section(company: Company, proposals: [Proposal]) -> Text? {
   var lines = Set<Text>()  // A dancer may be in one `known_by` twice, but gets one line.
   for skill, dancers in slips.unneeded_skills(company) {
-    lines.add("No part needs the skill \"{skill}\" ({dancers.keys().join(", ")}).")
+    names = shown_list(dancers.keys())
+    lines.add("No part needs the skill \"{shown(skill)}\" ({names}).")
   }
 
   for at, entry in company.pieces {
     for (part, dancer) in slips.known_but_not_able(entry, proposals[at].piece) {
-      lines.add("{entry.name}: {dancer} knows {part}, but isn't listed as able to perform it.")
+      knows = "{shown(dancer)} knows {shown(part)}"
+      lines.add("{shown(entry.name)}: {knows}, but isn't listed as able to perform it.")
     }
   }
 

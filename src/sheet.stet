@@ -1,8 +1,8 @@
 // Prints the lessons that fit in the hours, and the recastings that they allow.
-import unicode
 import ./budget
 import ./casting { Hours, Plan }
 import ./company { Company }
+import ./layout { format_table, shown }
 import ./planner { Proposal }
 import ./recasting { recast }
 import ./report
@@ -26,13 +26,13 @@ fn piece_section(proposal: Proposal, plan: Plan) -> Text {
 
   var rows: List<List<Text>> = [["Part", "Dancer", "Learner", "Hours", "When away"]]
   for at, part in proposal.piece.parts {
-    var row: List<Text> = [part.name, part.dancer]
+    var row: List<Text> = [shown(part.name), shown(part.dancer)]
     row += report.lesson_cells(plan.lessons[at])
     row.push(when_away(proposal, plan, at))
     rows.push(row)
   }
 
-  "== {proposal.piece.name} ==\n{unicode.format_table(rows, [:left, :left, :left, :right])}"
+  "== {shown(proposal.piece.name)} ==\n{format_table(rows, [:left, :left, :left, :right])}"
 }
 
 fn when_away(proposal: Proposal, plan: Plan, absent: Size) -> Text {
@@ -55,7 +55,7 @@ fn learners_section(company: Company, proposals: [Proposal], plans: [Plan]) -> T
       if lesson is some(given) and given.hours > 0 {
         edit workload = workloads.get_or_insert(given.dancer, Workload {})
         workload.hours += given.hours
-        workload.parts.push("{piece.parts[at].name} ({piece.name})")
+        workload.parts.push("{shown(piece.parts[at].name)} ({shown(piece.name)})")
       }
     }
   }
@@ -64,10 +64,10 @@ fn learners_section(company: Company, proposals: [Proposal], plans: [Plan]) -> T
   var rows: List<List<Text>> = [["Dancer", "Hours", "Parts"]]
   for dancer in company.dancers {
     workload = workloads.get(dancer.name) else continue
-    rows.push([dancer.name, workload.hours.text(), workload.parts.join(", ")])
+    rows.push([shown(dancer.name), workload.hours.text(), workload.parts.join(", ")])
   }
 
-  "== Who learns what ==\n{unicode.format_table(rows, [:left, :right])}"
+  "== Who learns what ==\n{format_table(rows, [:left, :right])}"
 }
 
 fn totals_section(proposals: [Proposal], schedule: budget.Schedule, hours: Hours) -> Text {
