@@ -574,6 +574,21 @@ for most in [2, 4, 6]:
     rehearsed.audit_promises()
     rehearsed.audit(0)
 
+# In this large piece, two absences clash, and the only cast left has everyone move up by two parts.
+parts = [
+    {"name": f"P{n}", "dancer": f"D{n}", "minutes": 1, "known_by": [f"D{n + 1}", f"D{n + 2}"]}
+    for n in range(998)
+]
+dancers = [{"name": f"D{n}", "mode": "standing"} for n in range(1000)]
+with open("company.json", "w") as file:
+    json.dump({"dancers": dancers, "pieces": [{"name": "Ladder", "parts": parts}]}, file)
+printed = subprocess.check_output([os.environ["PROGRAM"], "company.json", "--away=D0", "--away=D1"], text=True)
+expect_table(printed.split("\n\n")[0], [
+    ["== Ladder =="],
+    ["Part", "Tonight", "Usually"],
+    *([f"P{n}", f"D{n + 2}", f"D{n}"] for n in range(998)),
+])
+
 outputs = []
 for _ in range(4):
     company = rehearse(rng, generate(rng, 10, [rng.randint(3, 9) for _ in range(20)]), 2)
