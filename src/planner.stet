@@ -130,7 +130,6 @@ pub fn propose(piece: Piece, old_plan: Plan) -> Proposal {
   // The cheapest plan of all may send an old absence through a costly lesson that only a new
   // absence needs, and so make the old one dearer.
   cheapest = cheapest_around(piece, rehearsed, _ => true)
-  prove is_cheapest_around(piece, cheapest, rehearsed)
   prove every other: Plan {
     if other.fits(piece) and covers_as_much(piece, other, cheapest) {
       cheapest.units() <= other.units()
@@ -382,14 +381,6 @@ fn Choices.new(piece: Piece, is_allowed: fn(Size, Lesson) -> Bool) -> Choices {
       invariant choices.edges.size + _rest.size()
         <= piece.parts[..to].sum(done => done.able.size) + part.able.size
       invariant every at, edge in choices.edges { is_allowed(edge.to, choices.lessons[at]) }
-      invariant every done in 0..=to {
-        every other, price in piece.parts[done].able {
-          if (done < to or not _rest.has(other))
-              and is_allowed(done, Lesson { dancer: other, hours: price }) {
-            choices.has(done, other)
-          }
-        }
-      }
 
       lesson = Lesson { dancer, hours }
       if is_allowed(to, lesson) { choices.add(piece, to, lesson) }

@@ -29,20 +29,5 @@ proof fn fees_are_paid_once(openings: [Opening], fees: Fees, cast: [Text], count
     <= range_list(0, count).count(at => cast.get(at) != openings.get(at)?.usual)
       + fees_paid(fees.entry_list(), cast, count)
 
-  if count > 0 {
-    fees_are_paid_once(openings, fees, cast, count - 1)
-    one_more_fee(fees.entry_list(), cast, count - 1)
-  }
-}
-
-proof fn one_more_fee(entries: [MapEntry<Text, Size>], cast: [Text], at: Size) {
-  require at < cast.size, every earlier in 0..at { cast[earlier] != cast[at] }
-  claim fees_paid(entries, cast, at + 1) >= fees_paid(entries, cast, at)
-  claim every entry in entries {
-    if entry.key == cast[at] {
-      fees_paid(entries, cast, at + 1) >= fees_paid(entries, cast, at) + entry.value
-    }
-  }
-
-  if entries.size > 0 { one_more_fee(entries[..entries.size - 1], cast, at) }
+  if count > 0 { fees_are_paid_once(openings, fees, cast, count - 1) }
 }

@@ -188,7 +188,6 @@ proof fn best_keeps_rehearsed_cover(proposals: [Proposal], plans: [Plan], number
         planner.is_part_of(rehearsed, plan)
       }
     } by {
-      prove is_drawn_from(proposal, both)
       overlay_scores_better(proposal, rehearsed, plan, both, plan.lessons.size)
     }
   }

@@ -39,17 +39,6 @@ proof fn overlay_is_no_worse(piece: Piece, rehearsed: Plan, plan: Plan, both: Pl
   claim both.fits(piece) and both.units() <= plan.units()
   claim covers_as_much(piece, both, rehearsed) and covers_as_much(piece, both, plan)
 
-  prove both.fits(piece)
-  prove every absent in 0..piece.parts.size {
-    every cast: List<Text> {
-      if recasting.can_go_on(piece, rehearsed, absent, cast) {
-        recasting.can_go_on(piece, both, absent, cast)
-      }
-    }
-  }
-
-  prove covers_as_much(piece, both, rehearsed)
-
   gaps = reach.all_nodes(piece.parts.size).filter(at => not is_covered(piece, both, at))
   prove every at in 0..piece.parts.size {
     if gaps.has(at) and plan.lessons[at] is some(lesson) {
@@ -109,7 +98,4 @@ proof fn rehearsed_chains_cost_nothing(
   claim plan.units() <= other.units()
 
   rehearsed_chains_fit_in(piece, rehearsed, other)
-  prove every both: Plan {
-    if is_overlay(rehearsed, other, both) { is_part_of(base, both) }
-  }
 }
