@@ -139,7 +139,6 @@ pub fn propose(piece: Piece, old_plan: Plan) -> Proposal {
   }
 
   prove is_cheapest(piece, cheapest) by { complete_plan_covers_all(piece, cheapest) }
-
   Proposal.checked(piece, old_plan, cheapest)
     else Proposal.checked(piece, old_plan, old_absences_first(piece, old_plan, rehearsed))
     else never
@@ -245,41 +244,11 @@ fn old_absences_first(piece: Piece, old_plan: Plan, rehearsed: Plan) -> Plan {
   }
 
   first = cheapest_around(piece, rehearsed, at => old_absences.has(at))
-  proof rehearsed_chains_fit_in(piece, rehearsed, old_plan)
   prove covers_as_much(piece, first, old_plan)
-  prove every both: Plan {
-    if is_overlay(rehearsed, old_plan, both)
-        and both.fits(piece)
-        and covers_as_much(piece, both, rehearsed)
-        and covers_as_much(piece, both, old_plan) {
-      first.units() <= both.units()
-    }
-  } by {
-    prove is_part_of(rehearsed, both)
-    prove covers_as_much(piece, both, first)
-  }
-
-  prove first.units() <= old_plan.units()
+  proof first_round_is_no_dearer(piece, old_plan, rehearsed, first)
   plan = cheapest_around(piece, first, _ => true)
   prove is_cheapest_around(piece, plan, first)
-  prove every core: Plan {
-    every other: Plan {
-      if is_part_of(core, plan)
-          and covers_as_much(piece, core, old_plan)
-          and other.fits(piece)
-          and is_part_of(core, other)
-          and covers_as_much(piece, other, plan) {
-        plan.units() <= other.units()
-      }
-    }
-  } by {
-    prove every at in 0..piece.parts.size {
-      if old_absences.has(at) { core.lessons[at] is not none }
-    }
-
-    rehearsed_chains_cost_nothing(piece, rehearsed, first, plan, other)
-  }
-
+  proof second_round_is_cheapest(piece, old_plan, rehearsed, first, plan)
   plan
 }
 

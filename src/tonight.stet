@@ -51,7 +51,7 @@ pub fn cast_without(piece: Piece, plan: Plan, away: Set<Text>) -> List<Text>? {
     every cast: List<Text> { not is_workable(piece, plan, away, cast) }
   }
 
-  // If the plan's recastings work, they're kept, and nobody changes part whom they don't need.
+  // If the plan's recastings work, they're kept, and nobody else changes part.
   // Otherwise, no workable cast has fewer changes.
   claim if result is some(cast) {
     if any planned: List<Text> { is_planned(piece, plan, away, planned) } {

@@ -218,6 +218,7 @@ proof fn one_plan_changes(
   }
 }
 
+// Each rehearsed lesson that's put in covers one more absence, or is one less departure.
 proof fn overlay_scores_better(
   proposal: Proposal,
   rehearsed: Plan,
@@ -227,15 +228,12 @@ proof fn overlay_scores_better(
 ) {
   spec piece = proposal.piece
   spec parts = range_list(0, count)
-  spec kept = parts.count(
-    at => is_covered(piece, both, at) and is_covered(piece, proposal.old_plan, at)
-  ) - parts.count(at => is_covered(piece, plan, at) and is_covered(piece, proposal.old_plan, at))
+  spec old_plan = proposal.old_plan
+  spec kept = parts.count(at => is_covered(piece, both, at) and is_covered(piece, old_plan, at))
+    - parts.count(at => is_covered(piece, plan, at) and is_covered(piece, old_plan, at))
   spec added = parts.count(
-    at => is_covered(piece, both, at) and not is_covered(piece, proposal.old_plan, at)
-  )
-    - parts.count(
-      at => is_covered(piece, plan, at) and not is_covered(piece, proposal.old_plan, at)
-    )
+    at => is_covered(piece, both, at) and not is_covered(piece, old_plan, at)
+  ) - parts.count(at => is_covered(piece, plan, at) and not is_covered(piece, old_plan, at))
   spec fewer =
     parts.count(at => departs(proposal, plan, at)) - parts.count(at => departs(proposal, both, at))
 
