@@ -37,6 +37,10 @@ The [report](examples/report.txt) has a section like this for each piece, and th
 
 An absence is one dancer missing from one piece. The old cover is the absences that the old plan covered. It doesn't need the lessons marked "for new cover".
 
+If an absence can be covered just by able dancers who already know the parts that they'd take, the new plan covers it that way, with no hours anywhere in its chain. So does every sheet, however few its hours.
+
+Wherever a report, a sheet or a cast list prints a name or a skill that has right-to-left letters, such as Hebrew or Arabic, it has a left-to-right mark (U+200E) on each side, so that it stays in its column. The marks take no width. Other names, and error messages, get none.
+
 The exit code is 0 for a report, a sheet or a cast list, even one with gaps, 1 for a mistake in the file or in the old module's answer, 2 for a wrong command line or an unreadable file, and 3 if output was lost. If Python itself crashes, it's 101.
 
 ## When time is short
@@ -85,6 +89,8 @@ A [cast list](examples/cast_list.txt) then replaces the report:
     Eddy   Bo
     Reed   Finn     Cleo
     Heron  Cleo     Dev
+    Finn has yet to learn Reed.
+    Cleo has yet to learn Heron.
 
     == Night Shift ==
     CAN'T GO ON with Dev away.
@@ -94,7 +100,13 @@ A [cast list](examples/cast_list.txt) then replaces the report:
 
 Each piece starts from its usual cast, and gets the new plan's recasting for each dancer who is away. With `--hours`, it gets the sheet's recastings instead. Who is away never changes who learns what. "Usually" is filled in only where a part changes hands, and "Worth checking" follows as in the report.
 
-**The plans are made for one absence at a time.** With several, a piece also can't go on if its recastings would give someone two parts, or call on someone who is away. So Estuary can do without Bo or Dev, but not both, since Cleo moves over for each. The "CAN'T GO ON" line names only the piece's usual cast, even if it's a spare learner who is missed. The list calls on nobody but the plan's learners, even if someone else is in a part's `known_by`.
+A "has yet to learn" line is given for each part whose dancer tonight is neither its usual dancer nor in its `known_by`. The piece still counts as one that can go on.
+
+Where a piece's recastings work, the list keeps them. If one is missing, or they'd give someone two parts or call on someone who is away, the piece is cast afresh. A part may then go to its usual dancer, its learner, or anyone who is able to perform it and is in its `known_by`. The list gives a cast in which the fewest parts change hands, and calls the piece off only if there's none. So with `--hours`, it may fill a gap that the sheet shows, even with one dancer away. The report and the sheet still have one learner for each part.
+
+"CAN'T GO ON" says whom to ring. It names the usual cast who are away, and then every other absent dancer whom the piece could have called on, in the file's order. So `--away Bo --away Finn` gives Estuary "CAN'T GO ON with Bo, Finn away", since Finn learns Reed.
+
+**The lessons are planned for one absence at a time.** So Estuary can do without Bo or Dev, but not both, since Cleo moves over for each, and nobody else knows their parts.
 
 ## The company file
 It's JSON, with a list of `dancers` and a list of `pieces`, each of which has a `name` and `parts`. See [the example](examples/company.json).
@@ -130,9 +142,11 @@ The plans still go by the file as it's written. The command makes no guess at wh
 **A skill that's left out, or mistaken for another that some part needs, goes unnoticed.**
 
 ## How it plans
-For each piece, it finds the cheapest lessons that cover every absence that can be covered. If those would make the old cover dearer, it plans the old cover first, and adds the rest around it. That second plan isn't always the cheapest one that keeps the rules.
+For each piece, it starts with the chains that are fully rehearsed, and adds the cheapest lessons that cover every other absence that can be covered. If those would make the old cover dearer, it plans the old cover first, and adds the rest around it. That second plan isn't always the cheapest one that keeps the rules.
 
 For the sheet, it works from the ends of each piece's chains toward the spare dancers, and then across the pieces. At each step, it drops only the choices that another matches in no more hours.
+
+To cast a piece afresh, it fills one vacant part at a time by the Hungarian algorithm.
 
 ## What's sure
 **Proved of each piece,** as the old module lists and prices it
@@ -140,6 +154,7 @@ For the sheet, it works from the ends of each piece's chains toward the spare da
 - The lists, the prices and the old plan are just those that src/legacy.py returned. Both plans teach parts only to dancers who are listed as able, at the listed prices.
 - The new plan covers every absence that the old plan covered, and the lessons for those take no more hours than the old plan did.
 - It leaves an absence uncovered only if the piece couldn't go on even with everyone knowing every part that they're able to perform.
+- If an absence can be covered by able dancers who are in the `known_by` of the parts that they'd take, and are priced at no hours for them, the new plan covers it with just such lessons. That the Python prices a known part at no hours is only tested.
 - Each of its lessons is either needed for the old cover, or covers an absence that the old plan missed. So with no new cover, there are no extra hours.
 - No plan with one learner for each part covers as much in fewer hours. The exception is when a cheapest plan would make the old cover dearer. Then the new plan may cost more than it needs to.
 - Either way, given its lessons for the old cover, the new cover couldn't be cheaper.
@@ -149,15 +164,19 @@ For the sheet, it works from the ends of each piece's chains toward the spare da
 - They take no more than the hours given.
 - No other choice among the two plans' learners that fits does better, by the order in "When time is short".
 - Given the report's "Hours for the old cover", they keep all of that cover.
+- However few the hours, they keep all the rehearsed cover, as the new plan does, and it takes none of them.
 - No such choice covers better in fewer hours than the last line gives. If there's no such line, none covers better at all.
 
 Those rely on a check that's made on every run: each lesson is the old or the new plan's and has its whole chain, the totals are those of these lessons, and the last line's hours do buy better cover. The check is proved to be right. If it failed, the command would crash and print no sheet.
 
 **Proved of tonight's cast for a piece,** whoever is away
-- Every part has someone who is there, is listed as able to perform it, and is its usual dancer or its learner in the plan. Nobody has two parts.
-- The piece is called off only if its usual dancers and the plan's learners can't make such a cast.
-- A part changes hands only if they can't make one without that change.
-- With one dancer away, the cast is that dancer's recasting, or the usual cast if they aren't in the piece. The piece is called off just when they're in it and have no recasting.
+- Every part has someone who is there, is listed as able to perform it, and is its usual dancer, its learner in the plan or in its `known_by`. Nobody has two parts.
+- The piece is called off only if there's no such cast.
+- If the usual dancers and the plan's learners can make a cast, it has only them, and a part changes hands only if they can't make one without that change. Otherwise, no cast has fewer changes.
+- With one dancer away, the cast is that dancer's recasting if they have one, or the usual cast if they aren't in the piece.
+- The others whom "CAN'T GO ON" may name are just the piece's spare learners, and the spare dancers who are able to perform one of its parts and know it.
+
+When a piece is cast afresh, those rely on a check that's made on every run: the cast is a valid one with as few changes as any could have, or else there's none. The check is proved to be right. If it failed, the command would crash and print no list.
 
 **Proved of slips**
 - A file that's accepted never has two spellings of a skill that read the same, among all its dancers and pieces. Telling which spellings read the same is only tested.
@@ -165,8 +184,7 @@ Those rely on a check that's made on every run: each lesson is the old or the ne
 - In a piece, the dancers found to know a part without being able are just those in its `known_by` who aren't in its list of able dancers. That each piece is checked against the old module's own lists for it is only tested.
 
 **Where the proofs stop**
-- They take every lesson in a plan as learned. Nothing checks that it has been rehearsed, so a cast list may name someone who doesn't know the part yet. With `--hours 0`, it uses only lessons that take no hours.
-- They're about one run, and each run plans afresh. After you add finished lessons to `known_by`, the next plan may pass over one of them. REVIEWS.md has an example.
+- They're about one run, and each run plans afresh. After you add finished lessons to `known_by`, the next plan may pass over one whose chain isn't finished, or pick another chain that's rehearsed too.
 - They take two different names to be two people, even "D'Arcy" and "D’Arcy".
 - Those about plans begin once the Python's answer has been accepted, and end before anything is printed. In the report, they also cover the reason for each gap, and what each piece adds to a plan's hours, its absences covered and the dancers that it can't do without.
 
@@ -174,7 +192,8 @@ Those rely on a check that's made on every run: each lesson is the old or the ne
 - Reading the file, which includes catching a name that's entered twice, and a blank skill. The Python module's rules, converting its answer, and that a valid file and a valid answer are accepted.
 - The rest of the report: adding up the pieces, the "for new cover" marks, turning the slips that were found into the lines of "Worth checking", in order and once each, and printing. test/audit.py works out the prices and the old plan afresh from the company, and checks every line of the reports on a thousand generated pieces.
 - The rest of the sheet: reading `--hours`, working out each recasting from the sheet's own lessons, "too few hours", "Who learns what", the totals after each "of", and printing. Also that enough hours give exactly the new plan, that the check on every run never fails, and that the search never crashes. The audit checks every line of its sheets, and compares small ones with trying every choice.
-- The rest of the cast list: reading and checking the names after `--away`, taking each piece's plan from the new plan or the sheet, the names in "CAN'T GO ON", "Usually", the count of pieces, printing, and that it never crashes. The audit checks every line of its lists against the learners in the report or on the sheet.
+- The rest of the cast list: reading and checking the names after `--away`, taking each piece's plan from the new plan or the sheet, picking out and ordering the absent names in "CAN'T GO ON", "Usually", the "has yet to learn" lines, the count of pieces, printing, that the order of `--away` doesn't matter, and that it never crashes or fails its check. The audit checks every line of its lists against the company and the learners in the report or on the sheet, and tries every cast where the recastings fail.
+- The left-to-right marks. The audit gives names other scripts in each kind of output, and checks every letter against Python's Unicode tables.
 - That a second learner for a part would never save hours, by trying every set of lessons on small pieces, and that spare dancers win ties.
 
 A piece with 998 parts, which the audit also checks, takes a few seconds. One of that size with very long chains takes 10 to 15. Nothing checks those times.
