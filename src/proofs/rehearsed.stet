@@ -130,9 +130,6 @@ proof fn first_round_is_no_dearer(piece: Piece, old_plan: Plan, rehearsed: Plan,
         and covers_as_much(piece, both, old_plan) {
       first.units() <= both.units()
     }
-  } by {
-    prove is_part_of(rehearsed, both)
-    prove covers_as_much(piece, both, first)
   }
 }
 
@@ -164,7 +161,6 @@ proof fn second_round_is_cheapest(
       }
     }
   } by {
-    prove every at, lesson in old_plan.lessons { lesson is none or core.lessons[at] is not none }
     rehearsed_chains_cost_nothing(piece, rehearsed, first, plan, other)
   }
 }
