@@ -37,7 +37,7 @@ The [report](examples/report.txt) has a section like this for each piece, and th
 
 An absence is one dancer missing from one piece. The old cover is the absences that the old plan covered. It doesn't need the lessons marked "for new cover".
 
-If an absence can be covered just by able dancers who already know the parts that they'd take, the new plan covers it that way, with no hours anywhere in its chain. So does every sheet, however few its hours.
+If an absence can be covered just by able dancers who already know the parts that they'd take, the new plan covers it that way, with no hours anywhere in its chain. So does every sheet, however few its hours. The plans go by the module's prices, so a known part counts as rehearsed only if it's priced at no hours.
 
 Wherever a report, a sheet or a cast list prints a name or a skill that has right-to-left letters, such as Hebrew or Arabic, it has a left-to-right mark (U+200E) on each side, so that it stays in its column. The marks take no width. Other names, and error messages, get none.
 
