@@ -89,7 +89,8 @@ fn random_proposal(edit rng: random.Rng, size: Size) -> Proposal {
   proposal_of(parts, old_learners)
 }
 
-// The model goes by the ticket's words, and tries everything. A greater score is better.
+// The model tries every choice of lessons. A greater score is better, by the old cover kept, then
+// the new cover added, then the fewest hours, and then the fewest lessons outside the new plan.
 type Aims = (Int, Int, Int, Int)
 
 fn has_whole_chain(lessons: [Lesson?], absent: Int) -> Bool {

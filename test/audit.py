@@ -19,8 +19,15 @@ import sys
 import unicodedata
 from collections import Counter
 from fractions import Fraction
+from pathlib import Path
 
 SKILLS = ["lifts", "tilts", "signing", "floor", "speech"]
+
+
+def run(company, *options):
+    """Returns what the program prints for a company."""
+    Path("company.json").write_text(json.dumps(company))
+    return subprocess.check_output([os.environ["PROGRAM"], "company.json", *options], text=True)
 
 
 def generate(rng, dancer_count, piece_sizes):
@@ -193,7 +200,7 @@ def sheet_plan_in(table):
     return {row[0]: row[2] for row in rows_of(table)[2:] if row[2] != "-"}
 
 
-def audit_piece(piece, lesson_table, absence_table):
+def audit_report_piece(piece, lesson_table, absence_table):
     """Returns the piece's totals, and the dancers whom the old and the new plans can't do without."""
     old_plan = piece.old_plan()
     new_plan = new_plan_in(lesson_table)
@@ -259,11 +266,9 @@ def worth_checking(company):
     return "\n== Worth checking ==\n" + "".join(lines) if lines else ""
 
 
-def audit(company):
+def audit_report(company):
     """Checks every line of a company's report, and returns the report."""
-    with open("company.json", "w") as file:
-        json.dump(company, file)
-    report = subprocess.check_output([os.environ["PROGRAM"], "company.json"], text=True)
+    report = run(company)
     ending = worth_checking(company)
     assert report.endswith(ending), f"expected the report to end with {ending}"
     *tables, totals_table, verdicts = report.removesuffix(ending).split("\n\n")
@@ -271,7 +276,7 @@ def audit(company):
     dancers = {dancer["name"]: dancer for dancer in company["dancers"]}
     totals, old_gaps, new_gaps = Counter(), [], []
     for entry, lessons, absences in zip(company["pieces"], tables[::2], tables[1::2], strict=True):
-        piece_totals, old, new = audit_piece(Piece(dancers, entry), lessons, absences)
+        piece_totals, old, new = audit_report_piece(Piece(dancers, entry), lessons, absences)
         totals += piece_totals
         old_gaps += old
         new_gaps += new
@@ -289,15 +294,37 @@ def audit(company):
     return report
 
 
+def audit_sheet_piece(piece, old, new, table):
+    """Checks a piece's table on a sheet, and returns the plan that it shows."""
+    plan = sheet_plan_in(table)
+    piece.expect_rehearsed_cover(plan)
+    rows = [[f"== {piece.name} =="], ["Part", "Dancer", "Learner", "Hours", "When away"]]
+    for part, dancer in piece.cast.items():
+        away = piece.chain_text(piece.chain(plan, part))
+        if part in plan:
+            assert away and plan[part] in (old.get(part), new[part]), f"{piece.name}: {part}"
+        else:
+            away = "NO COVER: too few hours" if part in new else piece.obstacle(part)
+        rows.append([part, dancer, *piece.lesson_cells(plan, part), away])
+    expect_table(table, rows)
+    return plan
+
+
 def plus(score, other):
     return tuple(a + b for a, b in zip(score, other))
 
 
 class Sheets:
-    """A company's sheets. A choice's score has the ticket's four aims, and a greater one is better."""
+    """A company's sheets, for any hours.
+
+    A choice of lessons has a score, and a greater one is better. It's the old cover kept, then the
+    new cover added, then minus the hours, and then minus the lessons that aren't in the new plan.
+    """
 
     def __init__(self, company):
-        report = audit(company)
+        report = audit_report(company)
+        self.company = company
+        self.printed = []  # every sheet that has been audited
         self.ending = worth_checking(company)
         self.dancers = {dancer["name"]: dancer for dancer in company["dancers"]}
         self.pieces = [
@@ -331,14 +358,13 @@ class Sheets:
             totals = list({score[:2]: score for score in sums}.values())
         return totals
 
-    def audit(self, hours):
+    def audit_sheet(self, hours):
         """Checks a sheet's lines. Returns its score, and the hours that it says would do better."""
-        command = [os.environ["PROGRAM"], "company.json", "--hours", hours_text(hours)]
-        sheet = subprocess.check_output(command, text=True)
-        sheets.append(sheet)
+        sheet = run(self.company, "--hours", hours_text(hours))
+        self.printed.append(sheet)
         assert sheet.endswith(self.ending), f"expected the sheet to end with {self.ending}"
         *tables, totals = sheet.removesuffix(self.ending).split("\n\n")
-        plans = [self.audit_piece(*piece, tables.pop(0)) for piece in self.pieces]
+        plans = [audit_sheet_piece(*piece, tables.pop(0)) for piece in self.pieces]
 
         learners = []
         for name in self.dancers:
@@ -369,36 +395,21 @@ class Sheets:
         assert totals == expected, totals
         return score, better
 
-    @staticmethod
-    def audit_piece(piece, old, new, table):
-        plan = sheet_plan_in(table)
-        piece.expect_rehearsed_cover(plan)
-        rows = [[f"== {piece.name} =="], ["Part", "Dancer", "Learner", "Hours", "When away"]]
-        for part, dancer in piece.cast.items():
-            away = piece.chain_text(piece.chain(plan, part))
-            if part in plan:
-                assert away and plan[part] in (old.get(part), new[part]), f"{piece.name}: {part}"
-            else:
-                away = "NO COVER: too few hours" if part in new else piece.obstacle(part)
-            rows.append([part, dancer, *piece.lesson_cells(plan, part), away])
-        expect_table(table, rows)
-        return plan
-
     def audit_promises(self):
         """Checks what's promised at any size, without knowing the best choice."""
-        assert self.audit(self.core_hours)[0][0] == self.whole[0], "some old cover was lost"
-        assert self.audit(-self.whole[2]) == (self.whole, None), "this isn't the new plan"
-        score, better = self.audit(self.core_hours // 2)
+        assert self.audit_sheet(self.core_hours)[0][0] == self.whole[0], "some old cover was lost"
+        assert self.audit_sheet(-self.whole[2]) == (self.whole, None), "this isn't the new plan"
+        score, better = self.audit_sheet(self.core_hours // 2)
         if better is not None:
-            assert self.audit(better - 1)[0] == score and self.audit(better)[0][:2] > score[:2]
+            assert self.audit_sheet(better - 1)[0] == score and self.audit_sheet(better)[0][:2] > score[:2]
 
 
 def audit_cast_list(company, plans, away, options=()):
     """Checks every line of a cast list. Returns the kinds of section that it had."""
-    command = [os.environ["PROGRAM"], "company.json", *options]
-    printed = subprocess.check_output(command + [f"--away={name}" for name in away], text=True)
+    absences = [f"--away={name}" for name in away]
+    printed = run(company, *options, *absences)
     if len(away) > 1:
-        again = subprocess.check_output(command + [f"--away={name}" for name in away[::-1]], text=True)
+        again = run(company, *options, *reversed(absences))
         assert again == printed, "the order of --away changed the cast list"
     ending = worth_checking(company)
     assert printed.endswith(ending), f"expected the cast list to end with {ending}"
@@ -468,9 +479,7 @@ def audit_marks(rng, company, options):
 
     def output_for(text):
         company, options = json.loads(text)
-        with open("company.json", "w") as file:
-            json.dump(company, file)
-        return subprocess.check_output([os.environ["PROGRAM"], "company.json", *options], text=True)
+        return run(company, *options)
 
     printed = output_for(re.sub("Q(.*?)Q", renamed, plain))
     expected = re.sub("Q(.*?)Q", lambda found: marked(renamed(found)), output_for(plain))
@@ -506,12 +515,12 @@ def hardest_company(rng):
 
 
 rng = random.Random(1)
-reports = [audit(generate(rng, 12, [rng.randint(6, 12) for _ in range(100)])) for _ in range(10)]
+reports = [audit_report(generate(rng, 12, [rng.randint(6, 12) for _ in range(100)])) for _ in range(10)]
 largest = generate(rng, 1000, [998])  # far larger than any real company
-audit_cast_list(largest, new_plans_in(largest, audit(largest)), ["D0"])
+audit_cast_list(largest, new_plans_in(largest, audit_report(largest)), ["D0"])
 
 # With a hundred pieces, neither plan can do without anyone. Only a small company tells them apart.
-reports += [audit(generate(rng, 12, [size, size])) for size in range(1, 11)]
+reports += [audit_report(generate(rng, 12, [size, size])) for size in range(1, 11)]
 
 # Here many dancers know each part, and some are in its list twice.
 for size in range(1, 11):
@@ -519,7 +528,7 @@ for size in range(1, 11):
     for piece in company["pieces"]:
         for part in piece["parts"]:
             part["known_by"] = [dancer["name"] for dancer in rng.choices(company["dancers"], k=6)]
-    reports.append(audit(company))
+    reports.append(audit_report(company))
 
 for phrase in [
     "moves to",
@@ -540,15 +549,18 @@ for _ in range(4):
     for hours in [0, *(rng.randint(0, -small.whole[2]) for _ in range(3))]:
         best = max(score for score in scores if -score[2] <= hours)
         better = min((-score[2] for score in scores if score[:2] > best[:2]), default=None)
-        assert small.audit(hours) == (best, better), f"expected {best} and {better} in {hours}"
+        assert small.audit_sheet(hours) == (best, better), f"expected {best} and {better} in {hours}"
+    sheets += small.printed
 
 # The size that has to be quick: forty dancers, in twenty pieces of thirty parts.
-Sheets(generate(rng, 40, [30] * 20)).audit_promises()
+ordinary = Sheets(generate(rng, 40, [30] * 20))
+ordinary.audit_promises()
 hardest = Sheets(hardest_company(rng))
 before = os.times().children_user
-assert hardest.audit(hardest.core_hours)[0][0] == 300, "some old cover was lost"
+assert hardest.audit_sheet(hardest.core_hours)[0][0] == 300, "some old cover was lost"
 seconds = os.times().children_user - before
 assert seconds < 10, f"the hardest sheet took {seconds} s of the processor"
+sheets += ordinary.printed + hardest.printed
 
 for phrase in ["moves to", "too few hours", "nobody else is able", "nobody able can", "Worth checking"]:
     assert any(phrase in sheet for sheet in sheets), f"no sheet had {phrase!r} to check"
@@ -557,9 +569,9 @@ kinds = set()
 for most in [1, 4]:
     company = rehearse(rng, generate(rng, 12, [rng.randint(1, 11) for _ in range(40)]), most)
     names = [dancer["name"] for dancer in company["dancers"]]
-    new_plans = new_plans_in(company, audit(company))
+    new_plans = new_plans_in(company, audit_report(company))
     options = ["--hours", str(700 // most)]
-    sheet = subprocess.check_output([os.environ["PROGRAM"], "company.json", *options], text=True)
+    sheet = run(company, *options)
     sheet_plans = [sheet_plan_in(table) for table in sheet.split("\n\n")[: len(new_plans)]]
     assert sheet_plans != new_plans, "the hours should be too few for the new plan"
     for away in [*([name] for name in names), *(rng.choices(names, k=k) for k in range(2, 8)), names]:
@@ -572,7 +584,7 @@ assert kinds == expected_kinds, f"only {kinds} were checked"
 for most in [2, 4, 6]:
     rehearsed = Sheets(rehearse(rng, generate(rng, 10, [rng.randint(5, 9) for _ in range(100)]), most))
     rehearsed.audit_promises()
-    rehearsed.audit(0)
+    rehearsed.audit_sheet(0)
 
 # In this large piece, two absences clash, and the only cast left has everyone move up by two parts.
 parts = [
@@ -580,9 +592,7 @@ parts = [
     for n in range(998)
 ]
 dancers = [{"name": f"D{n}", "mode": "standing"} for n in range(1000)]
-with open("company.json", "w") as file:
-    json.dump({"dancers": dancers, "pieces": [{"name": "Ladder", "parts": parts}]}, file)
-printed = subprocess.check_output([os.environ["PROGRAM"], "company.json", "--away=D0", "--away=D1"], text=True)
+printed = run({"dancers": dancers, "pieces": [{"name": "Ladder", "parts": parts}]}, "--away=D0", "--away=D1")
 expect_table(printed.split("\n\n")[0], [
     ["== Ladder =="],
     ["Part", "Tonight", "Usually"],
@@ -602,4 +612,4 @@ for phrase in ["can't do without", "Who learns what", "yet to learn", "CAN'T GO 
 letters = [chr(code) for code in range(sys.maxunicode) if chr(code).isalpha()]
 skills = [f"{ord(letter)} {letter}" for letter in letters]
 for start in range(0, len(skills), 5000):
-    audit({"dancers": [{"name": "Ann", "mode": "standing", "skills": skills[start:][:5000]}], "pieces": []})
+    audit_report({"dancers": [{"name": "Ann", "mode": "standing", "skills": skills[start:][:5000]}], "pieces": []})
