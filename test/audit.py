@@ -7,6 +7,8 @@ import the program's Python, or a slip there would be in both.
 
 Likewise, the only thing taken from a sheet is which of those learners it chose. A cast list is
 worked out from the report's or the sheet's learners, apart from its choice between casts that tie.
+
+The checks are at the end of the file, and every function whose name starts with `check_` is run.
 """
 import itertools
 import json
@@ -514,102 +516,133 @@ def hardest_company(rng):
     return {"dancers": dancers, "pieces": pieces}
 
 
-rng = random.Random(1)
-reports = [audit_report(generate(rng, 12, [rng.randint(6, 12) for _ in range(100)])) for _ in range(10)]
-largest = generate(rng, 1000, [998])  # far larger than any real company
-audit_cast_list(largest, new_plans_in(largest, audit_report(largest)), ["D0"])
+def expect_phrases(outputs, *phrases):
+    """Makes sure that a check's companies reached the cases that it's for."""
+    for phrase in phrases:
+        assert any(phrase in output for output in outputs), f"no output had {phrase!r} to check"
 
-# With a hundred pieces, neither plan can do without anyone. Only a small company tells them apart.
-reports += [audit_report(generate(rng, 12, [size, size])) for size in range(1, 11)]
 
-# Here many dancers know each part, and some are in its list twice.
-for size in range(1, 11):
-    company = generate(rng, 12, [size, size])
-    for piece in company["pieces"]:
-        for part in piece["parts"]:
-            part["known_by"] = [dancer["name"] for dancer in rng.choices(company["dancers"], k=6)]
-    reports.append(audit_report(company))
+def check_reports_of_many_pieces(rng):
+    companies = [generate(rng, 12, [rng.randint(6, 12) for _ in range(100)]) for _ in range(10)]
+    reports = [audit_report(company) for company in companies]
+    expect_phrases(reports, "moves to", "  for new cover", "nobody else is able", "nobody able can be freed")
 
-for phrase in [
-    "moves to",
-    "  for new cover",
-    "nobody else is able",
-    "nobody able can be freed",
-    "No part needs the skill",
-    "but isn't listed as able",
-    *(f"The {plan} plan {verb}" for plan in ("old", "new") for verb in ("covers", "can't")),
-]:
-    assert any(phrase in report for report in reports), f"no report had {phrase!r} to check"
 
-sheets = []
-for _ in range(4):
-    small = Sheets(generate(rng, 9, [rng.randint(5, 8) for _ in range(8)]))
-    small.audit_promises()
-    scores = small.best_scores()
-    for hours in [0, *(rng.randint(0, -small.whole[2]) for _ in range(3))]:
-        best = max(score for score in scores if -score[2] <= hours)
-        better = min((-score[2] for score in scores if score[:2] > best[:2]), default=None)
-        assert small.audit_sheet(hours) == (best, better), f"expected {best} and {better} in {hours}"
-    sheets += small.printed
+def check_verdicts(rng):
+    """With a hundred pieces, neither plan can do without anyone. Only a small company tells them apart."""
+    reports = [audit_report(generate(rng, 12, [size, size])) for size in range(1, 11)]
+    for plan in ["old", "new"]:
+        expect_phrases(reports, f"The {plan} plan covers", f"The {plan} plan can't")
 
-# The size that has to be quick: forty dancers, in twenty pieces of thirty parts.
-ordinary = Sheets(generate(rng, 40, [30] * 20))
-ordinary.audit_promises()
-hardest = Sheets(hardest_company(rng))
-before = os.times().children_user
-assert hardest.audit_sheet(hardest.core_hours)[0][0] == 300, "some old cover was lost"
-seconds = os.times().children_user - before
-assert seconds < 10, f"the hardest sheet took {seconds} s of the processor"
-sheets += ordinary.printed + hardest.printed
 
-for phrase in ["moves to", "too few hours", "nobody else is able", "nobody able can", "Worth checking"]:
-    assert any(phrase in sheet for sheet in sheets), f"no sheet had {phrase!r} to check"
+def check_slips(rng):
+    """Many dancers know each part, and some are in its list twice."""
+    reports = []
+    for size in range(1, 11):
+        company = generate(rng, 12, [size, size])
+        for piece in company["pieces"]:
+            for part in piece["parts"]:
+                part["known_by"] = [dancer["name"] for dancer in rng.choices(company["dancers"], k=6)]
+        reports.append(audit_report(company))
+    expect_phrases(reports, "No part needs the skill", "but isn't listed as able")
 
-kinds = set()
-for most in [1, 4]:
-    company = rehearse(rng, generate(rng, 12, [rng.randint(1, 11) for _ in range(40)]), most)
-    names = [dancer["name"] for dancer in company["dancers"]]
-    new_plans = new_plans_in(company, audit_report(company))
-    options = ["--hours", str(700 // most)]
-    sheet = run(company, *options)
-    sheet_plans = [sheet_plan_in(table) for table in sheet.split("\n\n")[: len(new_plans)]]
-    assert sheet_plans != new_plans, "the hours should be too few for the new plan"
-    for away in [*([name] for name in names), *(rng.choices(names, k=k) for k in range(2, 8)), names]:
-        kinds |= audit_cast_list(company, new_plans, away)
-        kinds |= audit_cast_list(company, sheet_plans, away, options)
-expected_kinds = {"usual", "one away", "several away", "gap", "clash", "saved", "learned", "yet to learn"}
-assert kinds == expected_kinds, f"only {kinds} were checked"
 
-# Here much has been rehearsed, so that free lessons tie, and some of them lead nowhere.
-for most in [2, 4, 6]:
-    rehearsed = Sheets(rehearse(rng, generate(rng, 10, [rng.randint(5, 9) for _ in range(100)]), most))
-    rehearsed.audit_promises()
-    rehearsed.audit_sheet(0)
+def check_largest_piece(rng):
+    company = generate(rng, 1000, [998])  # far larger than any real company
+    audit_cast_list(company, new_plans_in(company, audit_report(company)), ["D0"])
 
-# In this large piece, two absences clash, and the only cast left has everyone move up by two parts.
-parts = [
-    {"name": f"P{n}", "dancer": f"D{n}", "minutes": 1, "known_by": [f"D{n + 1}", f"D{n + 2}"]}
-    for n in range(998)
-]
-dancers = [{"name": f"D{n}", "mode": "standing"} for n in range(1000)]
-printed = run({"dancers": dancers, "pieces": [{"name": "Ladder", "parts": parts}]}, "--away=D0", "--away=D1")
-expect_table(printed.split("\n\n")[0], [
-    ["== Ladder =="],
-    ["Part", "Tonight", "Usually"],
-    *([f"P{n}", f"D{n + 2}", f"D{n}"] for n in range(998)),
-])
 
-outputs = []
-for _ in range(4):
-    company = rehearse(rng, generate(rng, 10, [rng.randint(3, 9) for _ in range(20)]), 2)
-    company["dancers"][0]["skills"].append("unneeded")
-    for options in [[], ["--hours", "200"], ["--away", "D1", "--away", "D2"]]:
-        outputs.append(audit_marks(rng, company, options))
-for phrase in ["can't do without", "Who learns what", "yet to learn", "CAN'T GO ON", "No part", "knows"]:
-    assert any(phrase in output for output in outputs), f"no output had {phrase!r} to check for marks"
+def check_small_sheets_against_every_choice(rng):
+    printed = []
+    for _ in range(4):
+        sheets = Sheets(generate(rng, 9, [rng.randint(5, 8) for _ in range(8)]))
+        sheets.audit_promises()
+        scores = sheets.best_scores()
+        for hours in [0, *(rng.randint(0, -sheets.whole[2]) for _ in range(3))]:
+            best = max(score for score in scores if -score[2] <= hours)
+            better = min((-score[2] for score in scores if score[:2] > best[:2]), default=None)
+            assert sheets.audit_sheet(hours) == (best, better), f"expected {best} and {better} in {hours}"
+        printed += sheets.printed
+    expect_phrases(printed, "moves to", "too few hours", "nobody else is able", "nobody able can", "Worth checking")
 
-# Python's own tables say which letters are written from right to left.
-letters = [chr(code) for code in range(sys.maxunicode) if chr(code).isalpha()]
-skills = [f"{ord(letter)} {letter}" for letter in letters]
-for start in range(0, len(skills), 5000):
-    audit_report({"dancers": [{"name": "Ann", "mode": "standing", "skills": skills[start:][:5000]}], "pieces": []})
+
+def check_sheets_of_full_size(rng):
+    """This is the size that has to be quick: forty dancers, in twenty pieces of thirty parts."""
+    Sheets(generate(rng, 40, [30] * 20)).audit_promises()
+
+
+def check_hardest_sheet_is_quick(rng):
+    sheets = Sheets(hardest_company(rng))
+    before = os.times().children_user
+    assert sheets.audit_sheet(sheets.core_hours)[0][0] == 300, "some old cover was lost"
+    seconds = os.times().children_user - before
+    assert seconds < 10, f"the hardest sheet took {seconds} s of the processor"
+
+
+def check_sheets_with_much_rehearsed(rng):
+    """Free lessons tie, and some of them lead nowhere."""
+    for most in [2, 4, 6]:
+        sheets = Sheets(rehearse(rng, generate(rng, 10, [rng.randint(5, 9) for _ in range(100)]), most))
+        sheets.audit_promises()
+        sheets.audit_sheet(0)
+
+
+def check_cast_lists(rng):
+    kinds = set()
+    for most in [1, 4]:
+        company = rehearse(rng, generate(rng, 12, [rng.randint(1, 11) for _ in range(40)]), most)
+        names = [dancer["name"] for dancer in company["dancers"]]
+        new_plans = new_plans_in(company, audit_report(company))
+        options = ["--hours", str(700 // most)]
+        tables = run(company, *options).split("\n\n")[: len(new_plans)]
+        sheet_plans = [sheet_plan_in(table) for table in tables]
+        assert sheet_plans != new_plans, "the hours should be too few for the new plan"
+        for away in [*([name] for name in names), *(rng.choices(names, k=k) for k in range(2, 8)), names]:
+            kinds |= audit_cast_list(company, new_plans, away)
+            kinds |= audit_cast_list(company, sheet_plans, away, options)
+    expected = {"usual", "one away", "several away", "gap", "clash", "saved", "learned", "yet to learn"}
+    assert kinds == expected, f"only {kinds} were checked"
+
+
+def check_largest_piece_cast_afresh(_rng):
+    """Two absences clash, and the only cast left has everyone move up by two parts."""
+    parts = [
+        {"name": f"P{n}", "dancer": f"D{n}", "minutes": 1, "known_by": [f"D{n + 1}", f"D{n + 2}"]}
+        for n in range(998)
+    ]
+    dancers = [{"name": f"D{n}", "mode": "standing"} for n in range(1000)]
+    company = {"dancers": dancers, "pieces": [{"name": "Ladder", "parts": parts}]}
+    expect_table(run(company, "--away=D0", "--away=D1").split("\n\n")[0], [
+        ["== Ladder =="],
+        ["Part", "Tonight", "Usually"],
+        *([f"P{n}", f"D{n + 2}", f"D{n}"] for n in range(998)),
+    ])
+
+
+def check_marks_in_every_output(rng):
+    outputs = []
+    for _ in range(4):
+        company = rehearse(rng, generate(rng, 10, [rng.randint(3, 9) for _ in range(20)]), 2)
+        company["dancers"][0]["skills"].append("unneeded")
+        for options in [[], ["--hours", "200"], ["--away", "D1", "--away", "D2"]]:
+            outputs.append(audit_marks(rng, company, options))
+    expect_phrases(outputs, "can't do without", "Who learns what", "yet to learn", "CAN'T GO ON", "No part", "knows")
+
+
+def check_marks_for_every_letter(_rng):
+    """Python's own tables say which letters are written from right to left."""
+    letters = [chr(code) for code in range(sys.maxunicode) if chr(code).isalpha()]
+    skills = [f"{ord(letter)} {letter}" for letter in letters]
+    for start in range(0, len(skills), 5000):
+        ann = {"name": "Ann", "mode": "standing", "skills": skills[start:][:5000]}
+        audit_report({"dancers": [ann], "pieces": []})
+
+
+def main():
+    for name, check in globals().items():
+        if name.startswith("check_"):
+            check(random.Random(name))  # Seeded by its name, so that no other check changes its inputs.
+
+
+if __name__ == "__main__":
+    main()
