@@ -1,30 +1,10 @@
-import system { FakeDisk, FakeEnv, FakeLog, FakeStdout }
-
-with Env = FakeEnv.new(),
-  Fs, Disk = FakeDisk.new(),
-  Log = FakeLog.new(),
-  Stdout, Console = FakeStdout.new()
-
-const example: Str = embed "../examples/company.json"
-const example_report: Str = embed "../examples/report.txt"
-const example_sheet: Str = embed "../examples/sheet.txt"
-const example_cast_list: Str = embed "../examples/cast_list.txt"
-
-fn run_on(contents: Str, take arguments: List<Text> = ["in"]) -> u8 {
-  Fs.files["in"] = copy contents.bytes
-  Env.arguments = arguments
-  main()
-}
-
-fn run_within(hours: Str, contents: Str) -> u8 { run_on(contents, ["in", "--hours", hours]) }
+with main
 
 // Returns the message with which an edited example is refused.
 fn refusal(before: Str, after: Str) -> Text {
   expect run_on(example.replace(before, after)) == 1 and Stdout.out == ""
   Log.lines.join("\n")
 }
-
-fn worth_checking(lines: [Str]) -> Text { "\n== Worth checking ==\n{lines.join("\n")}\n" }
 
 test "the example's report" { expect run_on(example) == 0 and Stdout.out == example_report }
 
@@ -46,9 +26,11 @@ test "an empty company has nothing to cover" {
   expect Stdout.out.contains("Absences covered, of 0")
 }
 
-test "a usual cast that gives someone two parts is refused" {
-  expect refusal(`"dancer": "Finn"`, `"dancer": "Dev"`)
-    == "understudies: in: Night Shift: Dev is cast in two parts"
+test "a usual cast that gives someone two parts gets no output, and comes before a wrong name" {
+  options: List<Text> = each([], ["--hours", "14"], ["--away", "Bo"], ["--away", "Zed"])
+  expect run_on(example.replace(`"dancer": "Finn"`, `"dancer": "Dev"`), ["in"] + options) == 1
+  expect Stdout.out == ""
+  expect Log.lines == ["understudies: in: Night Shift: Dev is cast in two parts"]
 }
 
 test "a usual cast that gives someone a part they can't perform is refused" {
@@ -83,23 +65,14 @@ test "a missing file has its own exit code" {
 
 test "the company file has to be named" { expect main() == 2 and Stdout.out == "" }
 
-test "lost output has its own exit code" {
+test "a report, a sheet or a cast list that's lost has its own exit code" {
   Stdout.lost = true
-  expect run_on(example) == 3
+  expect run_on(example, each(["in"], ["in", "--hours", "14"], ["in", "--away", "Dev"])) == 3
 }
 
 test "a piece with no parts has nothing to cover" {
   expect run_on(`{"dancers": [], "pieces": [{"name": "Interval", "parts": []}]}`) == 0
   expect Stdout.out.contains("== Interval ==") and Stdout.out.contains("Absences covered, of 0")
-}
-
-// A solo of the greatest length, with one spare dancer.
-fn longest_solo(pace: Str) -> Text {
-  """
-    \{"dancers": [\{"name": "Ann", "mode": "standing"},
-                 \{"name": "Sam", "mode": "standing", "hours_per_minute": {pace}}],
-     "pieces": [\{"name": "Solo", "parts": [\{"name": "Lead", "dancer": "Ann", "minutes": 1000000}]}]}
-    """
 }
 
 test "a price of just a million hours is accepted" {
@@ -598,24 +571,6 @@ test "an empty company's sheet has just the totals" {
     """
 }
 
-test "a mistake in the file gets no sheet" {
-  expect run_within("14", example.replace(`"dancer": "Finn"`, `"dancer": "Dev"`)) == 1
-  expect Stdout.out == ""
-  expect Log.lines == ["understudies: in: Night Shift: Dev is cast in two parts"]
-}
-
-test "a sheet that's lost has the same exit code as a report" {
-  Stdout.lost = true
-  expect run_within("14", example) == 3
-}
-
-fn run_without(names: [Str], contents: Str, hours: Str? = none) -> u8 {
-  var arguments: List<Text> = ["in"]
-  for name in names { arguments += ["--away", name] }
-  if hours is some(given) { arguments += ["--hours", given] }
-  run_on(contents, arguments)
-}
-
 test "the example's cast list" {
   expect run_without(["Dev"], example) == 0 and Stdout.out == example_cast_list
 }
@@ -793,12 +748,6 @@ test "--away needs its name" {
   expect run_on(example, ["in", "--away"]) == 2 and Stdout.out == ""
 }
 
-test "a mistake in the file gets no cast list, and comes before a wrong name" {
-  miscast = example.replace(`"dancer": "Finn"`, `"dancer": "Dev"`)
-  expect run_without([each("Bo", "Zed")], miscast) == 1 and Stdout.out == ""
-  expect Log.lines == ["understudies: in: Night Shift: Dev is cast in two parts"]
-}
-
 test "a piece with no parts can go on" {
   company = `{"dancers": [{"name": "Ann", "mode": "standing"}],`
     + ` "pieces": [{"name": "Interval", "parts": []}]}`
@@ -806,26 +755,6 @@ test "a piece with no parts can go on" {
   expect Stdout.out
     == "== Interval ==\nPart  Tonight  Usually\n\n== All pieces ==\nPieces that can go on: 1 of 1\n"
 }
-
-test "a cast list that's lost has the same exit code as a report" {
-  Stdout.lost = true
-  expect run_without(["Dev"], example) == 3
-}
-
-// Bo and Cleo both know Tide, but only Cleo has someone to fill in behind her.
-const rehearsed_trio = """
-  \{"dancers": [
-    \{"name": "Amara", "mode": "wheelchair", "skills": ["tilts"]},
-    \{"name": "Bo", "mode": "wheelchair", "skills": ["tilts"]},
-    \{"name": "Cleo", "mode": "wheelchair", "skills": ["tilts"]},
-    \{"name": "Dev", "mode": "wheelchair"}],
-   "pieces": [
-    \{"name": "Estuary", "parts": [
-      \{"name": "Tide", "dancer": "Amara", "minutes": 8, "needs": ["tilts"],
-       "known_by": ["Bo", "Cleo"]},
-      \{"name": "Eddy", "dancer": "Bo", "minutes": 10},
-      \{"name": "Reed", "dancer": "Cleo", "minutes": 3, "known_by": ["Dev"]}]}]}
-  """
 
 test "a rehearsed chain is on the sheet even with no hours" {
   expect run_within("0", rehearsed_trio) == 0

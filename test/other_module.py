@@ -24,7 +24,7 @@ def choose_understudies(parts, price_lists):
 
 def build():
     project = Path(__file__).resolve().parent.parent
-    shutil.copytree(project / "src", "src", ignore=shutil.ignore_patterns("*.tests"))
+    shutil.copytree(project / "src", "src", ignore=shutil.ignore_patterns("*.tests", "*.fakes"))
     for name in ["package.stet", "requirements.txt"]:
         shutil.copy(project / name, name)
     Path("legacy").mkdir()
