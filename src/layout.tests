@@ -1,4 +1,7 @@
 import random
+import ./main { example, run_on, run_without }
+
+with main
 
 test "a name with any right-to-left letter is marked as a whole" {
   name = each("נועה", "ليلى", "Dev (דוד) 2", "\u{1e900}")
@@ -20,4 +23,37 @@ test "a table is laid out as it would be without its marks" (seed: u64, alignmen
 
   marked = format_table(rows.map(row => row.map(cell => shown(cell))), alignments)
   expect marked.replace("\u{200e}", "") == unicode.format_table(rows, alignments)
+}
+
+fn hebrew_example() -> Text {
+  example.replace("Cleo", "נועה").replace("Dev", "דוד לוי").replace("Heron", "אנפה")
+}
+
+test "a Hebrew name has a left-to-right mark on each side, which takes no width" {
+  cleo = "\u{200e}נועה\u{200e}"
+  dev = "\u{200e}דוד לוי\u{200e}"
+  heron = "\u{200e}אנפה\u{200e}"
+  expect run_without(["דוד לוי"], hebrew_example()) == 0
+  expect Stdout.out == """
+    == Estuary ==
+    Part  Tonight  Usually
+    Tide  Amara
+    Eddy  Bo
+    Reed  Finn     {cleo}
+    {heron}  {cleo}     {dev}
+    Finn has yet to learn Reed.
+    {cleo} has yet to learn {heron}.
+
+    == Night Shift ==
+    CAN'T GO ON with {dev} away.
+
+    == All pieces ==
+    Pieces that can go on: 1 of 2
+
+    """
+}
+
+test "an error message has no marks" {
+  expect run_on(hebrew_example().replace(`"dancer": "Bo"`, `"dancer": "נועה"`)) == 1
+  expect Log.lines == ["understudies: in: Estuary: נועה is cast in two parts"]
 }

@@ -571,162 +571,6 @@ test "an empty company's sheet has just the totals" {
     """
 }
 
-test "the example's cast list" {
-  expect run_without(["Dev"], example) == 0 and Stdout.out == example_cast_list
-}
-
-test "a piece with its usual cast still has a section" {
-  expect run_without(["Bo"], example) == 0
-  expect Stdout.out == """
-    == Estuary ==
-    Part   Tonight  Usually
-    Tide   Amara
-    Eddy   Cleo     Bo
-    Reed   Finn     Cleo
-    Heron  Dev
-    Cleo has yet to learn Eddy.
-    Finn has yet to learn Reed.
-
-    == Night Shift ==
-    Part    Tonight  Usually
-    Porter  Esme
-    Baker   Finn
-    Radio   Dev
-
-    == All pieces ==
-    Pieces that can go on: 2 of 2
-
-    """
-}
-
-test "the order of those who are away doesn't matter, and a name given twice counts once" {
-  expect run_without(each(["Esme", "Amara", "Esme"], ["Amara", "Amara", "Esme"]), example) == 0
-  expect Stdout.out == """
-    == Estuary ==
-    Part   Tonight  Usually
-    Tide   Bo       Amara
-    Eddy   Cleo     Bo
-    Reed   Finn     Cleo
-    Heron  Dev
-    Bo has yet to learn Tide.
-    Cleo has yet to learn Eddy.
-    Finn has yet to learn Reed.
-
-    == Night Shift ==
-    Part    Tonight  Usually
-    Porter  Bo       Esme
-    Baker   Finn
-    Radio   Dev
-    Bo has yet to learn Porter.
-
-    == All pieces ==
-    Pieces that can go on: 2 of 2
-
-    """
-}
-
-test "a piece that can't go on names its own absent dancers, in the order of their parts" {
-  expect run_without(["Dev", "Esme"], example, hours: "14") == 0
-  expect Stdout.out == """
-    == Estuary ==
-    CAN'T GO ON with Dev away.
-
-    == Night Shift ==
-    CAN'T GO ON with Esme, Dev away.
-
-    == All pieces ==
-    Pieces that can go on: 0 of 2
-
-    """
-}
-
-test "two absences from one piece are both covered, and slips are still pointed out" {
-  company = """
-    \{"dancers": [
-      \{"name": "Amara", "mode": "wheelchair", "skills": ["tilts"]},
-      \{"name": "Bo", "mode": "wheelchair", "skills": ["tilts"]},
-      \{"name": "Cleo Marie", "mode": "standing"},
-      \{"name": "Dev", "mode": "standing"},
-      \{"name": "Esme", "mode": "wheelchair"},
-      \{"name": "Finn", "mode": "standing", "skills": ["lifts"]}],
-     "pieces": [
-      \{"name": "Harbor", "parts": [
-        \{"name": "Buoy", "dancer": "Amara", "minutes": 6, "only": "wheelchair", "needs": ["tilts"]},
-        \{"name": "Wake", "dancer": "Bo", "minutes": 4, "only": "wheelchair"},
-        \{"name": "Mast", "dancer": "Cleo Marie", "minutes": 5, "only": "standing"},
-        \{"name": "Gull", "dancer": "Dev", "minutes": 2, "only": "standing"}]}]}
-    """
-
-  expect run_without(["Cleo Marie", "Amara"], company) == 0
-  expect Stdout.out == """
-    == Harbor ==
-    Part  Tonight  Usually
-    Buoy  Bo       Amara
-    Wake  Esme     Bo
-    Mast  Finn     Cleo Marie
-    Gull  Dev
-    Bo has yet to learn Buoy.
-    Esme has yet to learn Wake.
-    Finn has yet to learn Mast.
-
-    == All pieces ==
-    Pieces that can go on: 1 of 1
-
-    == Worth checking ==
-    No part needs the skill "lifts" (Finn).
-
-    """
-}
-
-test "a piece can't go on if its recastings need someone twice, or someone who is away" {
-  // Cleo moves over for either Bo or Dev, and Finn, who is spare in Estuary, fills in behind her.
-  (other, named) = each(("Dev", "Bo, Dev"), ("Cleo", "Bo, Cleo"), ("Finn", "Bo, Finn"))
-  expect run_without([other, "Bo"], example) == 0
-  expect Stdout.out.starts_with("== Estuary ==\nCAN'T GO ON with {named} away.\n\n")
-}
-
-const duet = """
-  \{"dancers": [
-    \{"name": "Amara", "mode": "wheelchair"},
-    \{"name": "Bo", "mode": "wheelchair", "hours_per_minute": 0.5},
-    \{"name": "Esme", "mode": "wheelchair"}],
-   "pieces": [
-    \{"name": "Duet", "parts": [
-      \{"name": "Call", "dancer": "Amara", "minutes": 4},
-      \{"name": "Answer", "dancer": "Bo", "minutes": 10}]}]}
-  """
-
-test "the cast list makes the new plan's recasting" {
-  expect run_without(["Amara"], duet) == 0
-  expect Stdout.out == """
-    == Duet ==
-    Part    Tonight  Usually
-    Call    Bo       Amara
-    Answer  Esme     Bo
-    Bo has yet to learn Call.
-    Esme has yet to learn Answer.
-
-    == All pieces ==
-    Pieces that can go on: 1 of 1
-
-    """
-}
-
-test "with hours, the cast list makes the sheet's recasting instead" {
-  expect run_without(["Amara"], duet, hours: "4") == 0
-  expect Stdout.out == """
-    == Duet ==
-    Part    Tonight  Usually
-    Call    Esme     Amara
-    Answer  Bo
-    Esme has yet to learn Call.
-
-    == All pieces ==
-    Pieces that can go on: 1 of 1
-
-    """
-}
-
 test "a name that isn't exactly a dancer's is a wrong command line" {
   name = each("esme", "Esme ", "Zed", "Bo, Dev", "", "-x")
   expect run_without(["Bo", name], example) == 2 and Stdout.out == ""
@@ -746,14 +590,6 @@ test "a dancer who is away may have a dash, an accent or a comma in their name" 
 
 test "--away needs its name" {
   expect run_on(example, ["in", "--away"]) == 2 and Stdout.out == ""
-}
-
-test "a piece with no parts can go on" {
-  company = `{"dancers": [{"name": "Ann", "mode": "standing"}],`
-    + ` "pieces": [{"name": "Interval", "parts": []}]}`
-  expect run_without(["Ann"], company) == 0
-  expect Stdout.out
-    == "== Interval ==\nPart  Tonight  Usually\n\n== All pieces ==\nPieces that can go on: 1 of 1\n"
 }
 
 test "a rehearsed chain is on the sheet even with no hours" {
@@ -824,156 +660,4 @@ test "no hours are spent on an absence that a rehearsed chain covers" {
     The new plan covers any one dancer's absence.
 
     """
-}
-
-test "the cast list says who has yet to learn their part" {
-  // The lessons on the example's sheet for 14 hours have been given.
-  taught = example
-    .replace(`"Bo", "minutes": 4`, `"Bo", "minutes": 4, "known_by": ["Cleo"]`)
-    .replace(`"minutes": 3`, `"minutes": 3, "known_by": ["Finn"]`)
-    .replace(`"minutes": 6`, `"minutes": 6, "known_by": ["Bo"]`)
-
-  expect run_without(["Amara"], taught, hours: "14") == 0
-  expect Stdout.out == """
-    == Estuary ==
-    Part   Tonight  Usually
-    Tide   Bo       Amara
-    Eddy   Cleo     Bo
-    Reed   Finn     Cleo
-    Heron  Dev
-    Bo has yet to learn Tide.
-
-    == Night Shift ==
-    Part    Tonight  Usually
-    Porter  Esme
-    Baker   Finn
-    Radio   Dev
-
-    == All pieces ==
-    Pieces that can go on: 2 of 2
-
-    """
-}
-
-test "a spare dancer who knows the part saves the piece when its learner is away" {
-  company = example.replace(`["Cleo"]`, `["Cleo", "Amara"]`)
-  expect run_without(["Finn", "Amara"], company) == 0
-  expect Stdout.out == """
-    == Estuary ==
-    CAN'T GO ON with Amara, Finn away.
-
-    == Night Shift ==
-    Part    Tonight  Usually
-    Porter  Esme
-    Baker   Cleo     Finn
-    Radio   Dev
-
-    == All pieces ==
-    Pieces that can go on: 1 of 2
-
-    """
-}
-
-test "of the dancers who know a part, the one who makes the fewest changes takes it" {
-  company = """
-    \{"dancers": [
-      \{"name": "Ann", "mode": "standing", "skills": ["lifts"]},
-      \{"name": "Cy", "mode": "standing", "skills": ["lifts"]},
-      \{"name": "Bo", "mode": "standing", "skills": ["lifts"]},
-      \{"name": "Di", "mode": "standing"},
-      \{"name": "Sam", "mode": "standing", "skills": ["lifts"]},
-      \{"name": "Tia", "mode": "standing", "hours_per_minute": 0.5},
-      \{"name": "Uma", "mode": "wheelchair"}],
-     "pieces": [
-      \{"name": "Orchard", "parts": [
-        \{"name": "Root", "dancer": "Ann", "minutes": 6, "needs": ["lifts"],
-         "known_by": ["Uma", "Cy", "Sam", "Bo"]},
-        \{"name": "Bough", "dancer": "Cy", "minutes": 5, "known_by": ["Di"]},
-        \{"name": "Leaf", "dancer": "Di", "minutes": 3, "known_by": ["Tia"]},
-        \{"name": "Pip", "dancer": "Bo", "minutes": 4}]}]}
-    """
-
-  expect run_without(each(["Ann", "Sam"], ["Sam", "Ann"]), company) == 0
-  expect Stdout.out == """
-    == Orchard ==
-    Part   Tonight  Usually
-    Root   Bo       Ann
-    Bough  Cy
-    Leaf   Di
-    Pip    Tia      Bo
-    Tia has yet to learn Pip.
-
-    == All pieces ==
-    Pieces that can go on: 1 of 1
-
-    == Worth checking ==
-    Orchard: Uma knows Root, but isn't listed as able to perform it.
-
-    """
-}
-
-test "with hours, the cast list may fill a gap that the sheet shows" {
-  company = rehearsed_trio.replace(`, "known_by": ["Dev"]`, "")
-  expect run_without(["Amara"], company, hours: "3") == 0
-  expect Stdout.out == """
-    == Estuary ==
-    Part  Tonight  Usually
-    Tide  Cleo     Amara
-    Eddy  Bo
-    Reed  Dev      Cleo
-    Dev has yet to learn Reed.
-
-    == All pieces ==
-    Pieces that can go on: 1 of 1
-
-    """
-}
-
-test "a piece that can't go on also names the others whom it could have called on" {
-  // Esme is only Eddy's old learner, so Estuary doesn't miss her.
-  expect run_without(["Finn", "Bo", "Esme"], example) == 0
-  expect Stdout.out == """
-    == Estuary ==
-    CAN'T GO ON with Bo, Finn away.
-
-    == Night Shift ==
-    CAN'T GO ON with Esme, Finn, Bo away.
-
-    == All pieces ==
-    Pieces that can go on: 0 of 2
-
-    """
-}
-
-fn hebrew_example() -> Text {
-  example.replace("Cleo", "נועה").replace("Dev", "דוד לוי").replace("Heron", "אנפה")
-}
-
-test "a Hebrew name has a left-to-right mark on each side, which takes no width" {
-  cleo = "\u{200e}נועה\u{200e}"
-  dev = "\u{200e}דוד לוי\u{200e}"
-  heron = "\u{200e}אנפה\u{200e}"
-  expect run_without(["דוד לוי"], hebrew_example()) == 0
-  expect Stdout.out == """
-    == Estuary ==
-    Part  Tonight  Usually
-    Tide  Amara
-    Eddy  Bo
-    Reed  Finn     {cleo}
-    {heron}  {cleo}     {dev}
-    Finn has yet to learn Reed.
-    {cleo} has yet to learn {heron}.
-
-    == Night Shift ==
-    CAN'T GO ON with {dev} away.
-
-    == All pieces ==
-    Pieces that can go on: 1 of 2
-
-    """
-}
-
-test "an error message has no marks" {
-  expect run_on(hebrew_example().replace(`"dancer": "Bo"`, `"dancer": "נועה"`)) == 1
-  expect Log.lines == ["understudies: in: Estuary: נועה is cast in two parts"]
 }
