@@ -1,15 +1,11 @@
 import random
 import ./casting { Part, Price }
 import ./planner { propose }
-import ./samples { part, piece_of, plan_of }
+import ./samples { learners_of, part, piece_of, plan_of }
 
 fn proposal_of(take parts: List<Part>, old_learners: [Text]) -> Proposal {
   piece = piece_of(parts)
   propose(piece, plan_of(piece, old_learners))
-}
-
-fn Schedule.learners(self) -> List<List<Text>> {
-  @plans.map(plan => plan.lessons.map(lesson => lesson?.dancer else ""))
 }
 
 // In the new plan, Ann learns Bo's part for nothing, but can only move once Sam has learned hers.
@@ -19,17 +15,17 @@ fn duet() -> Proposal {
 
 test "even a free lesson waits for the rest of its chain" {
   schedule = choose([duet()], 2.99)
-  expect schedule.learners() == [["", ""]] and schedule.better_hours == 3
+  expect schedule.plans.map(learners_of) == [["", ""]] and schedule.better_hours == 3
 }
 
 test "an old learner steps in when the new one's chain is too dear" {
   schedule = choose([duet()], 7.99)
-  expect schedule.learners() == [["", "Sam"]] and schedule.better_hours == 8
+  expect schedule.plans.map(learners_of) == [["", "Sam"]] and schedule.better_hours == 8
 }
 
 test "hours that just fit are enough" {
   schedule = choose([duet()], 8)
-  expect schedule.learners() == [["Sam", "Ann"]] and schedule.better_hours is none
+  expect schedule.plans.map(learners_of) == [["Sam", "Ann"]] and schedule.better_hours is none
 }
 
 test "a chain may have a new learner and then an old one" {
@@ -38,7 +34,7 @@ test "a chain may have a new learner and then an old one" {
     ["Sam", "Sam", ""],
   )
 
-  expect choose([trio], 4).learners() == [["", "Sam", "Bo"]]
+  expect choose([trio], 4).plans.map(learners_of) == [["", "Sam", "Bo"]]
 }
 
 test "one old absence outweighs any number of others" {
@@ -48,13 +44,13 @@ test "one old absence outweighs any number of others" {
     ["Sam", "", ""],
   )
 
-  expect choose([solo, trio], 5).learners() == [["Sam"], ["Sam", "", ""]]
+  expect choose([solo, trio], 5).plans.map(learners_of) == [["Sam"], ["Sam", "", ""]]
 }
 
 test "between equal hours, the new plan's lesson is given" {
   solo = proposal_of([part("Di", [("Sam", 3)])], ["Sam"])
-  expect choose([duet(), solo], 3).learners() == [["", ""], ["Sam"]]
-  expect choose([solo, duet()], 3).learners() == [["Sam"], ["", ""]]
+  expect choose([duet(), solo], 3).plans.map(learners_of) == [["", ""], ["Sam"]]
+  expect choose([solo, duet()], 3).plans.map(learners_of) == [["Sam"], ["", ""]]
 }
 
 test "with no pieces, there's nothing to choose" {

@@ -1,32 +1,31 @@
 import random
 import ./casting { Hours, Price }
-import ./samples { part, piece_of, plan_of }
-
-fn learners(plan: Plan) -> List<Text> { plan.lessons.map(lesson => lesson?.dancer else "") }
+import ./samples { learners_of, part, piece_of, plan_of }
 
 test "a chain saves hours" {
   piece = piece_of([part("Ann", [("Sam", 9), ("Bo", 2)]), part("Bo", [("Sam", 3)])])
   proposal = propose(piece, plan_of(piece, ["Sam", "Sam"]))
-  expect learners(proposal.new_plan) == ["Bo", "Sam"] and proposal.core.hours() == 5
+  expect learners_of(proposal.new_plan) == ["Bo", "Sam"] and proposal.core.hours() == 5
 }
 
 test "a chain covers a part that no spare dancer can perform" {
   piece = piece_of([part("Ann", [("Bo", 2)]), part("Bo", [("Sam", 3)])])
   proposal = propose(piece, plan_of(piece, ["", "Sam"]))
-  expect learners(proposal.new_plan) == ["Bo", "Sam"] and learners(proposal.core) == ["", "Sam"]
+  expect learners_of(proposal.new_plan) == ["Bo", "Sam"]
+    and learners_of(proposal.core) == ["", "Sam"]
 }
 
 test "nobody rehearses a piece that has no spare dancer" {
   piece = piece_of([part("Ann", [("Bo", 2)]), part("Bo", [("Ann", 3)])])
-  expect learners(propose(piece, plan_of(piece, ["", ""])).new_plan) == ["", ""]
+  expect learners_of(propose(piece, plan_of(piece, ["", ""])).new_plan) == ["", ""]
 }
 
 test "nobody moves over unless it saves time" {
   tied = piece_of([part("Ann", [("Bo", 2), ("Sam", 2)]), part("Bo", [("Sam", 3)])])
-  expect learners(propose(tied, plan_of(tied, ["Sam", "Sam"])).new_plan) == ["Sam", "Sam"]
+  expect learners_of(propose(tied, plan_of(tied, ["Sam", "Sam"])).new_plan) == ["Sam", "Sam"]
 
   close = piece_of([part("Ann", [("Sam", 2), ("Bo", 1.99)]), part("Bo", [("Sam", 3)])])
-  expect learners(propose(close, plan_of(close, ["Sam", "Sam"])).new_plan) == ["Bo", "Sam"]
+  expect learners_of(propose(close, plan_of(close, ["Sam", "Sam"])).new_plan) == ["Bo", "Sam"]
 }
 
 test "dancers who all know each other's parts still need a way out to the spare one" {
@@ -53,12 +52,12 @@ fn detour(ann_hours: Price) -> Proposal {
 
 test "an old absence may go through a newly covered part, up to the old hours" {
   proposal = detour(ann_hours: 4)
-  expect learners(proposal.core) == ["Sam", "Cy", "Ann"] and proposal.core.hours() == 10
+  expect learners_of(proposal.core) == ["Sam", "Cy", "Ann"] and proposal.core.hours() == 10
 }
 
 test "an old absence isn't made dearer, even to save hours overall" {
   proposal = detour(ann_hours: 4.01)
-  expect learners(proposal.new_plan) == ["Sam", "Sam", "Ann"] and proposal.core.hours() == 10
+  expect learners_of(proposal.new_plan) == ["Sam", "Sam", "Ann"] and proposal.core.hours() == 10
 }
 
 // `propose` is proved never to offer a plan that loses cover. The check refuses one all the same.
@@ -137,7 +136,7 @@ test "a proposal agrees with trying everything" (seed: u64) {
   }
 
   proposal = propose(piece, plan_of(piece, old_learners))
-  learned = offers.filter(offer => learners(proposal.new_plan)[offer.part] == "{offer.dancer}")
+  learned = offers.filter(offer => learners_of(proposal.new_plan)[offer.part] == "{offer.dancer}")
   old_absences = covered_by(size, old_offers)
   possible = covered_by(size, offers)
 

@@ -1,10 +1,8 @@
-import ./samples { part, piece_of, plan_of }
+import ./samples { plan_of, trio }
 
-// Returns the moves when Ann is away from a trio with Bo and Cy, in which Sam is spare.
+// Returns the moves when Ann is away from the trio.
 fn without_ann(learners: [Text]) -> List<(Size, Text)>? {
-  names: List<Text> = ["Ann", "Bo", "Cy"]
-  piece = piece_of(names.map(name => part(name, [("Ann", 1), ("Bo", 1), ("Cy", 1), ("Sam", 1)])))
-  moves = try recast(piece, plan_of(piece, learners), 0)
+  moves = try recast(trio(), plan_of(trio(), learners), 0)
   moves.map((at, dancer) => (at, dancer))
 }
 

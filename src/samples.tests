@@ -15,6 +15,14 @@ pub fn piece_of(take parts: List<Part>) -> Piece {
   Piece("Sample", parts) catch _ { panic("the sample is miscast") }
 }
 
+pub const usual_trio: List<Text> = ["Ann", "Bo", "Cy"]
+pub const trio_and_spares: List<Text> = ["Ann", "Bo", "Cy", "Sam", "Tom"]
+
+// Sam and Tom are spare, and everyone is able to perform every part.
+pub fn trio() -> Piece {
+  piece_of(usual_trio.map(name => part(name, trio_and_spares.map(other => (other, 1)))))
+}
+
 // A plan with a learner for each part, or "" for none.
 pub fn plan_of(piece: Piece, learners: [Text]) -> Plan {
   lessons = List.filled_by(learners.size, at => {
@@ -23,3 +31,6 @@ pub fn plan_of(piece: Piece, learners: [Text]) -> Plan {
 
   Plan { lessons }
 }
+
+// The opposite of `plan_of`.
+pub fn learners_of(plan: Plan) -> List<Text> { plan.lessons.map(lesson => lesson?.dancer else "") }

@@ -1,20 +1,12 @@
 import random
-import ./samples { part, piece_of, plan_of }
-
-const usual: List<Text> = ["Ann", "Bo", "Cy"]
-const everyone: List<Text> = ["Ann", "Bo", "Cy", "Sam", "Tom"]
-
-// Sam and Tom are spare, and everyone is able to perform every part.
-fn trio() -> Piece {
-  piece_of(usual.map(name => part(name, everyone.map(other => (other, 1)))))
-}
+import ./samples { piece_of, plan_of, trio, trio_and_spares, usual_trio }
 
 fn trio_cast(learners: [Text], away: [Text]) -> List<Text>? {
   cast_without(trio(), plan_of(trio(), learners), Set.of(away))
 }
 
 test "a spare dancer's absence changes nothing" {
-  expect trio_cast(["Sam", "Sam", ""], away: ["Sam"]) == usual
+  expect trio_cast(["Sam", "Sam", ""], away: ["Sam"]) == usual_trio
 }
 
 test "chains that have nobody in common are both made" {
@@ -42,7 +34,7 @@ test "a chain can't call on anyone who is away" {
 fn workable_casts(learners: [Text], away: [Text], knowers: [Text] = []) -> List<List<Text>> {
   var casts: List<List<Text>> = [[]]
   for at, learner in learners {
-    here = [usual[at], learner, knowers.get(at) else ""].filter(
+    here = [usual_trio[at], learner, knowers.get(at) else ""].filter(
       name => name != "" and not away.has(name)
     )
     casts =
@@ -54,14 +46,14 @@ fn workable_casts(learners: [Text], away: [Text], knowers: [Text] = []) -> List<
 
 fn all_absences() -> List<List<Text>> {
   var absences: List<List<Text>> = [[]]
-  for name in everyone { absences += absences.map(away => away + [name]) }
+  for name in trio_and_spares { absences += absences.map(away => away + [name]) }
   absences
 }
 
-fn moved(cast: [Text]) -> Int { [0, 1, 2].count(at => cast[at] != usual[at]) }
+fn moved(cast: [Text]) -> Int { [0, 1, 2].count(at => cast[at] != usual_trio[at]) }
 
 test "the cast is the workable one with the fewest changes, for every plan and whoever is away" {
-  choices = everyone + [""]
+  choices = trio_and_spares + [""]
   learners = [each(choices), each(choices), each(choices)]
   for away in all_absences() {
     expect trio_cast(learners, away) == workable_casts(learners, away).min_by(moved)
@@ -70,8 +62,8 @@ test "the cast is the workable one with the fewest changes, for every plan and w
 
 test "those who know a part are called on just when the plan's recastings fail" (seed: u64) {
   var rng = random.new(seed)
-  learners = usual.map(_ => (everyone + [""])[rng.below(6)])
-  knowers = usual.map(_ => everyone[rng.below(5)])
+  learners = usual_trio.map(_ => (trio_and_spares + [""])[rng.below(6)])
+  knowers = usual_trio.map(_ => trio_and_spares[rng.below(5)])
   piece = piece_of(List.filled_by(3, at => {
     Part { ..trio().parts[at], known_by: Set.of([knowers[at]]) }
   }))
