@@ -230,6 +230,31 @@ test "of the dancers who know a part, the one who makes the fewest changes takes
     """
 }
 
+test "two parts that share a learner are both filled if someone else knows one" {
+  gus = `{"name": "Gus", "mode": "standing", "hours_per_minute": 2, "skills": ["lifts"]}`
+  company = example
+    .replace(`1.5, "skills": ["lifts"]}`, `1.5, "skills": ["lifts"]}, ` + gus)
+    .replace(`"Bo", "minutes": 4`, `"Bo", "minutes": 4, "known_by": ["Finn"]`)
+    .replace(`"minutes": 10`, `"minutes": 10, "known_by": ["Finn", "Gus"]`)
+
+  expect run_without(["Bo", "Dev"], company) == 0
+  expect Stdout.out == """
+    == Estuary ==
+    Part   Tonight  Usually
+    Tide   Amara
+    Eddy   Finn     Bo
+    Reed   Cleo
+    Heron  Gus      Dev
+
+    == Night Shift ==
+    CAN'T GO ON with Dev, Bo away.
+
+    == All pieces ==
+    Pieces that can go on: 1 of 2
+
+    """
+}
+
 test "with hours, the cast list may fill a gap that the sheet shows" {
   company = rehearsed_trio.replace(`, "known_by": ["Dev"]`, "")
   expect run_without(["Amara"], company, hours: "3") == 0
@@ -281,6 +306,38 @@ test "a piece that can't go on also names the others whom it could have called o
 
     == All pieces ==
     Pieces that can go on: 0 of 2
+
+    """
+}
+
+test "the others are named in the file's order, and only if they're able and know a part" {
+  company = """
+    \{"dancers": [
+      \{"name": "Ann", "mode": "standing", "skills": ["lifts"]},
+      \{"name": "Uma", "mode": "wheelchair"},
+      \{"name": "Tia", "mode": "standing", "skills": ["lifts"]},
+      \{"name": "Sam", "mode": "standing", "skills": ["lifts"]},
+      \{"name": "Vic", "mode": "standing", "skills": ["lifts"]}],
+     "pieces": [
+      \{"name": "Solo", "parts": [
+        \{"name": "Lead", "dancer": "Ann", "minutes": 6, "needs": ["lifts"],
+         "known_by": ["Sam", "Uma", "Tia"]}]},
+      \{"name": "Interval", "parts": []}]}
+    """
+
+  expect run_without(["Vic", "Sam", "Uma", "Tia", "Ann"], company) == 0
+  expect Stdout.out == """
+    == Solo ==
+    CAN'T GO ON with Ann, Tia, Sam away.
+
+    == Interval ==
+    Part  Tonight  Usually
+
+    == All pieces ==
+    Pieces that can go on: 1 of 2
+
+    == Worth checking ==
+    Solo: Uma knows Lead, but isn't listed as able to perform it.
 
     """
 }

@@ -1,5 +1,5 @@
 import random
-import ./main { example, run_on, run_without }
+import ./main { example, run_on, run_within, run_without }
 
 with main
 
@@ -49,6 +49,47 @@ test "a Hebrew name has a left-to-right mark on each side, which takes no width"
 
     == All pieces ==
     Pieces that can go on: 1 of 2
+
+    """
+}
+
+test "a sheet marks its pieces, parts, dancers and skills" {
+  company = """
+    \{"dancers": [
+      \{"name": "ليلى", "mode": "wheelchair", "skills": ["tilts"]},
+      \{"name": "נועה", "mode": "wheelchair", "hours_per_minute": 0.5, "skills": ["tilts", "מימיקה"]},
+      \{"name": "Sam", "mode": "standing"}],
+     "pieces": [
+      \{"name": "موج", "parts": [
+        \{"name": "Act ٣", "dancer": "ليلى", "minutes": 4, "needs": ["tilts"], "known_by": ["Sam"]},
+        \{"name": "גל", "dancer": "נועה", "minutes": 2}]}]}
+    """
+
+  layla = "\u{200e}ليلى\u{200e}"
+  noa = "\u{200e}נועה\u{200e}"
+  mime = "\u{200e}מימיקה\u{200e}"
+  piece = "\u{200e}موج\u{200e}"
+  wave = "\u{200e}גל\u{200e}"
+  expect run_within("5", company) == 0
+  expect Stdout.out == """
+    == {piece} ==
+    Part   Dancer  Learner  Hours  When away
+    Act ٣  {layla}    {noa}      2.00  {noa} moves to Act ٣, Sam takes {wave}
+    {wave}     {noa}    Sam       3.00  Sam takes {wave}
+
+    == Who learns what ==
+    Dancer  Hours  Parts
+    {noa}     2.00  Act ٣ ({piece})
+    Sam      3.00  {wave} ({piece})
+
+    == All pieces ==
+    Hours used: 5.00 of 5.00
+    Old cover kept: 1 of 1
+    New cover added: 1 of 1
+
+    == Worth checking ==
+    No part needs the skill "{mime}" ({noa}).
+    {piece}: Sam knows Act ٣, but isn't listed as able to perform it.
 
     """
 }

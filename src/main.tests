@@ -46,7 +46,7 @@ test "a name that isn't exactly a dancer's is a wrong command line" {
 }
 
 test "every wrong name is given, once" {
-  expect run_without(["Zed", "Bo", "Kit", "Zed"], example) == 2
+  expect run_without(["Zed", "Bo", "Kit", "Zed"], example) == 2 and Stdout.out == ""
   expect Log.lines == [`understudies: --away: no dancer is named "Kit" or "Zed"`]
 }
 
@@ -101,6 +101,13 @@ test "a usual cast that gives someone two parts gets no output, and comes before
 test "a usual cast that gives someone a part they can't perform is refused" {
   expect refusal(`"dancer": "Amara"`, `"dancer": "Esme"`)
     == "understudies: in: Estuary: Esme is cast as Tide, but isn't listed as able to perform it"
+}
+
+test "a dancer who can't perform their usual part comes before a wrong name too" {
+  expect run_without(["Zed"], example.replace(`"dancer": "Amara"`, `"dancer": "Esme"`)) == 1
+  expect Stdout.out == ""
+  expect Log.lines
+    == ["understudies: in: Estuary: Esme is cast as Tide, but isn't listed as able to perform it"]
 }
 
 test "a price that's out of range is refused" {

@@ -78,3 +78,55 @@ test "no hours are spent on an absence that a rehearsed chain covers" {
 
     """
 }
+
+test "the cheapest plan is passed over if it would make the old cover dearer" {
+  company = """
+    \{"dancers": [
+      \{"name": "Ann", "mode": "standing", "skills": ["spins", "lifts"]},
+      \{"name": "Bo", "mode": "standing", "skills": ["tap"]},
+      \{"name": "Cy", "mode": "standing", "hours_per_minute": 0.2, "skills": ["tap", "lifts"]},
+      \{"name": "Sam", "mode": "standing", "skills": ["spins", "tap"]}],
+     "pieces": [
+      \{"name": "Detour", "parts": [
+        \{"name": "Gate", "dancer": "Ann", "minutes": 5, "needs": ["spins"]},
+        \{"name": "Lane", "dancer": "Bo", "minutes": 5, "needs": ["tap"]},
+        \{"name": "Stile", "dancer": "Cy", "minutes": 4.25, "needs": ["lifts"]}]},
+      \{"name": "Seesaw", "parts": [
+        \{"name": "Up", "dancer": "Cy", "minutes": 2, "needs": ["lifts"]},
+        \{"name": "Down", "dancer": "Ann", "minutes": 2, "needs": ["lifts"]}]}]}
+    """
+
+  expect run_on(company) == 0
+  expect Stdout.out == """
+    == Detour ==
+    Part   Dancer  Old learner  Hours  New learner  Hours
+    Gate   Ann     Sam           5.00  Sam           5.00
+    Lane   Bo      Sam           5.00  Sam           5.00
+    Stile  Cy      -                -  Ann           4.25  for new cover
+
+    Away  Old plan        New plan
+    Ann   Sam takes Gate  Sam takes Gate
+    Bo    Sam takes Lane  Sam takes Lane
+    Cy    NO COVER        Ann moves to Stile, Sam takes Gate
+
+    == Seesaw ==
+    Part  Dancer  Old learner  Hours  New learner  Hours
+    Up    Cy      -                -  -                -
+    Down  Ann     -                -  -                -
+
+    Away  Old plan  New plan
+    Cy    NO COVER  NO COVER: nobody able can be freed
+    Ann   NO COVER  NO COVER: nobody able can be freed
+
+    == All pieces ==
+                             Old plan  New plan
+    Absences covered, of 5          2         3
+    Hours for the old cover     10.00     10.00
+    Hours for new cover             -      4.25
+    Hours in all                10.00     14.25
+
+    The old plan can't do without Cy, Ann.
+    The new plan can't do without Cy, Ann.
+
+    """
+}

@@ -265,3 +265,39 @@ test "the old cover comes first, and other gaps keep their reasons" {
 
     """
 }
+
+test "a chain on the sheet may mix the two plans" {
+  company = """
+    \{"dancers": [
+      \{"name": "Ann", "mode": "standing", "hours_per_minute": 0.25, "skills": ["tap", "spins"]},
+      \{"name": "Bo", "mode": "standing", "hours_per_minute": 0.5, "skills": ["tap", "lifts"]},
+      \{"name": "Cy", "mode": "standing", "hours_per_minute": 3, "skills": ["lifts"]},
+      \{"name": "Sam", "mode": "standing", "skills": ["tap", "spins"]}],
+     "pieces": [
+      \{"name": "Relay", "parts": [
+        \{"name": "Start", "dancer": "Ann", "minutes": 12, "needs": ["spins"]},
+        \{"name": "Baton", "dancer": "Bo", "minutes": 3, "needs": ["tap"]},
+        \{"name": "Finish", "dancer": "Cy", "minutes": 2, "needs": ["lifts"]}]}]}
+    """
+
+  expect run_on(company, ["in", "--hours", "100", "--hours", "4.500"]) == 0
+  expect Stdout.out == """
+    == Relay ==
+    Part    Dancer  Learner  Hours  When away
+    Start   Ann     -            -  NO COVER: too few hours
+    Baton   Bo      Sam       3.00  Sam takes Baton
+    Finish  Cy      Bo        1.00  Bo moves to Finish, Sam takes Baton
+
+    == Who learns what ==
+    Dancer  Hours  Parts
+    Bo       1.00  Finish (Relay)
+    Sam      3.00  Baton (Relay)
+
+    == All pieces ==
+    Hours used: 4.00 of 4.50
+    Old cover kept: 1 of 2
+    New cover added: 1 of 1
+    With 12.75 hours, it could do better.
+
+    """
+}
