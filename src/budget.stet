@@ -5,7 +5,7 @@
 // choice that could matter, both for when a part is covered and for when it isn't.
 import ./casting { Hours, Lesson, Plan }
 import ./frontier { Choice, Frontier, Pick, Score, Tally }
-import ./planner { Proposal }
+import ./planner { Proposal, covers_as_much, has_no_idle_lesson }
 import ./recasting { is_covered, recast }
 
 part proofs/budget
@@ -31,21 +31,9 @@ spec fn are_drawn_from(proposals: [Proposal], plans: [Plan]) -> Bool {
 }
 
 // A lesson is only given if its whole chain is.
-spec fn has_whole_chains(proposal: Proposal, plan: Plan) -> Bool {
-  every at, lesson in plan.lessons { lesson is none or is_covered(proposal.piece, plan, at) }
-}
-
 spec fn are_allowed(proposals: [Proposal], plans: [Plan]) -> Bool {
   are_drawn_from(proposals, plans)
-    and every number, plan in plans { has_whole_chains(proposals[number], plan) }
-}
-
-spec fn keeps_old_cover(proposal: Proposal, plan: Plan) -> Bool {
-  every absent in 0..proposal.piece.parts.size {
-    if is_covered(proposal.piece, proposal.old_plan, absent) {
-      is_covered(proposal.piece, plan, absent)
-    }
-  }
+    and every number, plan in plans { has_no_idle_lesson(proposals[number].piece, plan) }
 }
 
 spec fn plan_score(proposal: Proposal, plan: Plan) -> Score {
@@ -107,7 +95,9 @@ pub fn choose(proposals: [Proposal], hours: Hours) -> Schedule {
 
   // Given the report's hours for the old cover, the company loses none of it.
   claim if proposals.sum(proposal => proposal.core.units()) <= hours.units {
-    every number, plan in result.plans { keeps_old_cover(proposals[number], plan) }
+    every number, plan in result.plans {
+      covers_as_much(proposals[number].piece, plan, proposals[number].old_plan)
+    }
   }
 
   // However few the hours, cover that's fully rehearsed is kept, and takes none of them.
@@ -322,7 +312,7 @@ fn tally_of(proposals: [Proposal], plans: [Plan]) -> Tally? {
 fn piece_tally(proposal: Proposal, plan: Plan) -> Tally? {
   claim if result is some(tally) {
     is_drawn_from(proposal, plan)
-      and has_whole_chains(proposal, plan)
+      and has_no_idle_lesson(proposal.piece, plan)
       and tally.score() == plan_score(proposal, plan)
   }
 

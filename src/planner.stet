@@ -56,6 +56,11 @@ pub spec fn covers_as_much(piece: Piece, plan: Plan, other: Plan) -> Bool {
   }
 }
 
+// Each lesson covers the absence of its part's usual dancer, so the plan has its whole chain.
+pub spec fn has_no_idle_lesson(piece: Piece, plan: Plan) -> Bool {
+  every at, lesson in plan.lessons { lesson is none or is_covered(piece, plan, at) }
+}
+
 spec fn covers_all_it_could(piece: Piece, plan: Plan) -> Bool {
   every absent in 0..piece.parts.size {
     if could_be_covered(piece, absent) { is_covered(piece, plan, absent) }
@@ -83,7 +88,7 @@ pub spec fn is_part_of(part: Plan, whole: Plan) -> Bool {
 }
 
 // Some of the plan's lessons keep all of the old cover, within the old hours.
-spec fn keeps_old_cover(piece: Piece, plan: Plan, old_plan: Plan) -> Bool {
+spec fn keeps_old_cover_in_old_hours(piece: Piece, plan: Plan, old_plan: Plan) -> Bool {
   any part: Plan {
     is_part_of(part, plan)
       and covers_as_much(piece, part, old_plan)
@@ -118,7 +123,7 @@ pub fn propose(piece: Piece, old_plan: Plan) -> Proposal {
 
   // The cheapest plan is only passed over for the sake of the old cover.
   claim is_cheapest(piece, result.new_plan) or any cheapest: Plan {
-    is_cheapest(piece, cheapest) and not keeps_old_cover(piece, cheapest, old_plan)
+    is_cheapest(piece, cheapest) and not keeps_old_cover_in_old_hours(piece, cheapest, old_plan)
   }
 
   // Even then, the new cover costs no more than it has to, given the lessons for the old.
@@ -148,7 +153,7 @@ pub fn propose(piece: Piece, old_plan: Plan) -> Proposal {
 fn Proposal.checked(piece: Piece, old_plan: Plan, new_plan: Plan) -> Proposal? {
   require old_plan.fits(piece), new_plan.fits(piece)
   proved require is_complete(piece, new_plan), keeps_rehearsed_cover(piece, new_plan)
-  claim if keeps_old_cover(piece, new_plan, old_plan) { result is not none }
+  claim if keeps_old_cover_in_old_hours(piece, new_plan, old_plan) { result is not none }
   claim if result is some(made) {
     identical(made.piece, piece) and made.old_plan == old_plan and made.new_plan == new_plan
   }
@@ -230,7 +235,7 @@ fn rehearsed_cover(piece: Piece) -> Plan {
 fn old_absences_first(piece: Piece, old_plan: Plan, rehearsed: Plan) -> Plan {
   proved require old_plan.fits(piece), old_plan.has_only_spares(piece)
   proved require is_all_rehearsed_cover(piece, rehearsed)
-  claim is_complete(piece, result) and keeps_old_cover(piece, result, old_plan)
+  claim is_complete(piece, result) and keeps_old_cover_in_old_hours(piece, result, old_plan)
   claim is_part_of(rehearsed, result)
   claim every core: Plan {
     if is_part_of(core, result) and covers_as_much(piece, core, old_plan) {

@@ -134,7 +134,7 @@ fn planned_cast(piece: Piece, plan: Plan, away: Set<Text>) -> List<Text>? {
 
   var cast = piece.parts.map(part => part.dancer)
   for absent, part in piece.parts {
-    invariant has_whole_chains(piece, plan, cast)
+    invariant refills_parts_left(piece, plan, cast)
     invariant has_only_forced_changes(piece, plan, away, cast)
     invariant every done in 0..absent {
       if away.has(piece.parts[done].dancer) { cast[done] != piece.parts[done].dancer }
@@ -148,7 +148,7 @@ fn planned_cast(piece: Piece, plan: Plan, away: Set<Text>) -> List<Text>? {
     moves = try recast(piece, plan, absent)
     spec before = cast
     make_moves(edit cast, moves)
-    proof moves_keep_whole_chains(piece, plan, absent, moves, before, cast)
+    proof moves_refill_parts_left(piece, plan, absent, moves, before, cast)
   }
 
   // Each recasting was planned for one absence. So it may call on someone else who is away, or on

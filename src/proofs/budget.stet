@@ -142,8 +142,9 @@ proof fn cores_keep_most(proposals: [Proposal], cores: [Plan], plans: [Plan], co
 
   claim most.units == proposals[..count].sum(proposal => proposal.core.units())
   claim kept < most.kept
-    or (kept == most.kept
-      and every number in 0..count { keeps_old_cover(proposals[number], plans[number]) })
+    or (kept == most.kept and every number in 0..count {
+      covers_as_much(proposals[number].piece, plans[number], proposals[number].old_plan)
+    })
 
   if count > 0 { cores_keep_most(proposals, cores, plans, count - 1) }
 }
@@ -183,8 +184,8 @@ proof fn best_keeps_rehearsed_cover(proposals: [Proposal], plans: [Plan], number
       if planner.is_overlay(rehearsed, plan, both)
           and both.fits(proposal.piece)
           and both.units() <= plan.units()
-          and planner.covers_as_much(proposal.piece, both, rehearsed)
-          and planner.covers_as_much(proposal.piece, both, plan) {
+          and covers_as_much(proposal.piece, both, rehearsed)
+          and covers_as_much(proposal.piece, both, plan) {
         planner.is_part_of(rehearsed, plan)
       }
     } by {
@@ -240,7 +241,7 @@ proof fn overlay_scores_better(
   require planner.is_part_of(rehearsed, proposal.new_plan),
     planner.is_all_rehearsed_cover(piece, rehearsed)
   require planner.is_overlay(rehearsed, plan, both), count <= piece.parts.size
-  require planner.covers_as_much(piece, both, rehearsed), planner.covers_as_much(piece, both, plan)
+  require covers_as_much(piece, both, rehearsed), covers_as_much(piece, both, plan)
 
   claim kept >= 0 and added >= 0 and fewer >= 0
   claim kept + added + fewer > 0 or every at in 0..count { both.lessons[at] == plan.lessons[at] }

@@ -28,11 +28,6 @@ spec fn Choices.give(self, piece: Piece, picks: [Size?], plan: Plan) -> Bool {
     }
 }
 
-// Each lesson covers the absence of its part's usual dancer.
-spec fn has_no_idle_lesson(piece: Piece, plan: Plan) -> Bool {
-  every at, lesson in plan.lessons { lesson is none or is_covered(piece, plan, at) }
-}
-
 // The dancer can't move over, since nobody learns their own part.
 spec fn is_tied_down(piece: Piece, plan: Plan, dancer: Text) -> Bool {
   piece.part_of(dancer) is some(at) and at < plan.lessons.size and plan.lessons[at] is none

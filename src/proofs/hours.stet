@@ -111,7 +111,7 @@ proof fn needed_lessons_suffice(piece: Piece, old_plan: Plan, plan: Plan, core: 
     }
   }
 
-  claim if keeps_old_cover(piece, plan, old_plan) {
+  claim if keeps_old_cover_in_old_hours(piece, plan, old_plan) {
     covers_as_much(piece, plan, old_plan) and core.units() <= old_plan.units()
   }
 
