@@ -89,3 +89,19 @@ pub spec fn Plan.has_only_spares(self, piece: Piece) -> Bool {
     lesson is not some(given) or piece.part_of(given.dancer) is none
   }
 }
+
+// A cast names a dancer for each part, in the piece's order. It's valid if each of them is listed
+// as able to perform their part, and nobody has two parts.
+pub spec fn is_valid_cast(piece: Piece, cast: [Text]) -> Bool {
+  cast.size == piece.parts.size and every at in 0..cast.size {
+    piece.parts[at].able.has(cast[at])
+      and every other in 0..cast.size { other == at or cast[other] != cast[at] }
+  }
+}
+
+// Each part has its usual dancer or its learner.
+pub spec fn follows_plan(piece: Piece, plan: Plan, cast: [Text]) -> Bool {
+  cast.size == piece.parts.size == plan.lessons.size and every at in 0..cast.size {
+    cast[at] == piece.parts[at].dancer or plan.lessons[at]?.dancer == cast[at]
+  }
+}

@@ -1,5 +1,5 @@
 // Tries one absence against a plan.
-import ./casting { Piece, Plan }
+import ./casting { Piece, Plan, follows_plan, is_valid_cast }
 
 part proofs/recasting
 
@@ -7,34 +7,24 @@ part proofs/recasting
 // chain, from the absent dancer's part to the one that a spare dancer fills.
 pub type Moves = Map<Size, Text>
 
-// Whether a piece can go on with `cast`, which names a dancer for each part, while the usual dancer
-// of the part `absent` is away.
-pub spec fn can_go_on(piece: Piece, plan: Plan, absent: Int, cast: [Text]) -> Bool {
-  cast.size == piece.parts.size == plan.lessons.size
-    and 0 <= absent < cast.size
-    and every at in 0..cast.size {
-      cast[at] != piece.parts[absent].dancer
-        and piece.parts[at].able.has(cast[at])
-        and (cast[at] == piece.parts[at].dancer or plan.lessons[at]?.dancer == cast[at])
-        and every other in 0..cast.size { other == at or cast[other] != cast[at] }
-    }
-}
-
-pub spec fn is_covered(piece: Piece, plan: Plan, absent: Int) -> Bool {
-  any cast: List<Text> { can_go_on(piece, plan, absent, cast) }
-}
-
-// Like `can_go_on`, but as if everyone had learned every part that they're able to perform.
+// A valid cast without the usual dancer of the part `absent`, whatever anyone has learned.
 pub spec fn is_able_cast(piece: Piece, absent: Int, cast: [Text]) -> Bool {
-  cast.size == piece.parts.size and 0 <= absent < cast.size and every at in 0..cast.size {
-    cast[at] != piece.parts[absent].dancer
-      and piece.parts[at].able.has(cast[at])
-      and every other in 0..cast.size { other == at or cast[other] != cast[at] }
-  }
+  is_valid_cast(piece, cast)
+    and 0 <= absent < cast.size
+    and every at in 0..cast.size { cast[at] != piece.parts[absent].dancer }
 }
 
 pub spec fn could_be_covered(piece: Piece, absent: Int) -> Bool {
   any cast: List<Text> { is_able_cast(piece, absent, cast) }
+}
+
+// Such a cast that takes only the plan's lessons.
+pub spec fn can_go_on(piece: Piece, plan: Plan, absent: Int, cast: [Text]) -> Bool {
+  is_able_cast(piece, absent, cast) and follows_plan(piece, plan, cast)
+}
+
+pub spec fn is_covered(piece: Piece, plan: Plan, absent: Int) -> Bool {
+  any cast: List<Text> { can_go_on(piece, plan, absent, cast) }
 }
 
 // Whoever changes part in `cast` knows the new one already, and is listed at no hours for it.

@@ -1,31 +1,27 @@
 // Casts a piece for a night on which any number of dancers are away.
 import ./assignment { Opening }
-import ./casting { Lesson, Part, Piece, Plan }
+import ./casting { Lesson, Part, Piece, Plan, follows_plan, is_valid_cast }
 import ./recasting { Moves, are_forced, can_go_on, cast_after, could_be_covered, recast }
 
 part proofs/tonight
 
-// Every part has someone who is there, is listed as able to perform it, and usually does, learns it
-// in the plan or knows it already. Nobody has two parts.
-spec fn is_workable(piece: Piece, plan: Plan, away: Set<Text>, cast: [Text]) -> Bool {
-  cast.size == piece.parts.size == plan.lessons.size and every at, part in piece.parts {
-    not away.has(cast[at])
-      and part.able.has(cast[at])
-      and (cast[at] == part.dancer
-        or plan.lessons[at]?.dancer == cast[at]
-        or part.known_by.has(cast[at]))
-      and every other in 0..cast.size { other == at or cast[other] != cast[at] }
-  }
+// A valid cast of dancers who are there, whatever they've learned.
+spec fn is_valid_without(piece: Piece, away: Set<Text>, cast: [Text]) -> Bool {
+  is_valid_cast(piece, cast) and every at in 0..cast.size { not away.has(cast[at]) }
 }
 
-// Like `is_workable`, but with only the usual dancers and the plan's learners.
+// Such a cast that takes only the plan's lessons.
 spec fn is_planned(piece: Piece, plan: Plan, away: Set<Text>, cast: [Text]) -> Bool {
-  cast.size == piece.parts.size == plan.lessons.size and every at in 0..cast.size {
-    not away.has(cast[at])
-      and piece.parts[at].able.has(cast[at])
-      and (cast[at] == piece.parts[at].dancer or plan.lessons[at]?.dancer == cast[at])
-      and every other in 0..cast.size { other == at or cast[other] != cast[at] }
-  }
+  is_valid_without(piece, away, cast) and follows_plan(piece, plan, cast)
+}
+
+// Like `is_planned`, but a part may also go to someone who knows it already.
+spec fn is_workable(piece: Piece, plan: Plan, away: Set<Text>, cast: [Text]) -> Bool {
+  is_valid_without(piece, away, cast)
+    and plan.lessons.size == cast.size
+    and every at, part in piece.parts {
+      cast[at] == part.dancer or plan.lessons[at]?.dancer == cast[at] or part.known_by.has(cast[at])
+    }
 }
 
 // Wherever `cast` differs from the usual one, every planned cast differs in the same way.
