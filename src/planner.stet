@@ -8,7 +8,7 @@ import ./casting { Lesson, Piece, Plan }
 import ./reach { Edge }
 import ./recasting { could_be_covered, has_rehearsed_cover, is_covered, recast, relies_on }
 
-part proofs/cover, proofs/hours, proofs/rehearsed
+part proofs/cover, proofs/hours, proofs/rehearsed, proofs/rounds
 
 // A new plan for a piece, beside the one that it replaces.
 pub type Proposal {
@@ -287,7 +287,7 @@ fn cheapest_around(piece: Piece, base: Plan, is_wanted: fn(Size) -> Bool) -> Pla
     if base.lessons.get(at) is some(some(given)) { given == lesson } else { is_wanted(at) }
   })
 
-  proof first_round_is_kept(piece, base, plan)
+  proof earlier_round_is_kept(piece, base, plan)
   plan
 }
 

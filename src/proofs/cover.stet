@@ -95,26 +95,6 @@ proof fn complete_plan_covers_all(piece: Piece, plan: Plan) {
   }
 }
 
-// An earlier round's lessons reach the spare dancers by themselves, so the next can't drop any.
-proof fn first_round_is_kept(piece: Piece, first: Plan, plan: Plan) {
-  require first.fits(piece), plan.fits(piece), has_no_idle_lesson(piece, first)
-  require every at, lesson in first.lessons {
-    if lesson is some(given) and plan.lessons[at] is none {
-      is_tied_down(piece, plan, given.dancer)
-    }
-  }
-
-  claim every at, lesson in first.lessons { lesson is none or plan.lessons[at] is not none }
-
-  prove every absent in 0..piece.parts.size {
-    every cast: List<Text> {
-      if plan.lessons[absent] is none { not recasting.can_go_on(piece, first, absent, cast) }
-    }
-  } by {
-    recasting.outsider_is_needed(piece, absent, cast, unlearned_parts(plan))
-  }
-}
-
 proof fn extra_lessons_add_cover(piece: Piece, old_plan: Plan, plan: Plan, core: Plan) {
   require plan.fits(piece), has_no_idle_lesson(piece, plan)
   require is_part_of(core, plan), covers_as_much(piece, core, old_plan)
