@@ -1,10 +1,11 @@
 // Sets the old and the new plans side by side, and tries every absence against both.
-import ./casting { Hours, Lesson, Piece, Plan }
+import ./casting { Lesson, Piece }
 import ./company { Company }
 import ./layout { format_table, shown, shown_list }
 import ./planner { Proposal }
-import ./recasting { Moves, could_be_covered, is_covered, recast }
+import ./recasting { Moves, could_be_covered, recast }
 import ./slips
+import ./totals { Totals, old_and_new_totals }
 
 // There's a proposal for each of the company's pieces, in order.
 pub fn render(company: Company, proposals: [Proposal]) -> Text {
@@ -72,43 +73,13 @@ pub fn obstacle(piece: Piece, absent: Size) -> Str {
   }
 }
 
-// One side's results over all the pieces.
-pub data Totals { hours: Hours = 0, covered: Int = 0, uncovered_dancers: Set<Text> = Set() }
-
-pub fn Totals.add(edit self, piece: Piece, plan: Plan) {
-  proved require plan.fits(piece)
-  claim @hours.units == old @hours.units + plan.units()
-  claim @covered
-    == old @covered + range_list(0, piece.parts.size).count(at => is_covered(piece, plan, at))
-  claim every dancer: Text {
-    @uncovered_dancers.has(dancer)
-      == (old @uncovered_dancers.has(dancer) or any at, part in piece.parts {
-        part.dancer == dancer and not is_covered(piece, plan, at)
-      })
-  }
-
-  @hours += plan.hours()
-  for absent, part in piece.parts {
-    if recast(piece, plan, absent) is none {
-      @uncovered_dancers.add(part.dancer)
-    } else {
-      @covered += 1
-    }
-  }
-}
-
-fn Totals.verdict(self) -> Text {
-  if @uncovered_dancers.is_empty() { return "covers any one dancer's absence" }
-  "can't do without {shown_list(@uncovered_dancers.keys())}"
+fn verdict(totals: Totals) -> Text {
+  if totals.uncovered_dancers.is_empty() { return "covers any one dancer's absence" }
+  "can't do without {shown_list(totals.uncovered_dancers.keys())}"
 }
 
 fn totals_section(proposals: [Proposal]) -> Text {
-  var before = Totals {}, after = Totals {}
-  for proposal in proposals {
-    before.add(proposal.piece, proposal.old_plan)
-    after.add(proposal.piece, proposal.new_plan)
-  }
-
+  (before, after) = old_and_new_totals(proposals)
   absences = proposals.sum(proposal => proposal.piece.parts.size)
   core_hours = proposals.sum(proposal => proposal.core.hours())
   rows: List<List<Text>> = [
@@ -122,8 +93,8 @@ fn totals_section(proposals: [Proposal]) -> Text {
   """
     == All pieces ==
     {format_table(rows, [:left, :right, :right])}
-    The old plan {before.verdict()}.
-    The new plan {after.verdict()}.
+    The old plan {verdict(before)}.
+    The new plan {verdict(after)}.
 
     """
 }

@@ -6,6 +6,7 @@ import ./layout { format_table, shown }
 import ./planner { Proposal }
 import ./recasting { recast }
 import ./report
+import ./totals { old_and_new_totals }
 
 // There's a proposal for each of the company's pieces, in order.
 pub fn render(company: Company, proposals: [Proposal], hours: Hours) -> Text {
@@ -71,12 +72,7 @@ fn learners_section(company: Company, proposals: [Proposal], plans: [Plan]) -> T
 }
 
 fn totals_section(proposals: [Proposal], schedule: budget.Schedule, hours: Hours) -> Text {
-  var before = report.Totals {}, after = report.Totals {}
-  for proposal in proposals {
-    before.add(proposal.piece, proposal.old_plan)
-    after.add(proposal.piece, proposal.new_plan)
-  }
-
+  (before, after) = old_and_new_totals(proposals)
   totals = """
     == All pieces ==
     Hours used: {schedule.tally.hours} of {hours}
