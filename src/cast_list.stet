@@ -4,7 +4,7 @@ import ./casting { Hours, Piece, Plan }
 import ./company { Company }
 import ./layout { format_table, shown, shown_list }
 import ./planner { Proposal }
-import ./report
+import ./sections { section, whole_output }
 import ./tonight
 
 // There's a proposal for each of the company's pieces, in order. With `hours`, the recastings are
@@ -18,19 +18,17 @@ pub fn render(company: Company, proposals: [Proposal], hours: Hours?, away: Set<
   var sections = List<Text>(), going_on = 0
   for number, proposal in proposals {
     piece = proposal.piece
-    heading = "== {shown(piece.name)} =="
     if tonight.cast_without(piece, plans[number], away) is some(cast) {
-      sections.push("{heading}\n{cast_table(piece, cast)}{warnings(piece, cast)}")
+      sections.push(section(piece.name, cast_table(piece, cast) + warnings(piece, cast)))
       going_on += 1
     } else {
       missing = whom_to_ring(company, piece, plans[number], away)
-      sections.push("{heading}\nCAN'T GO ON with {shown_list(missing)} away.\n")
+      sections.push(section(piece.name, "CAN'T GO ON with {shown_list(missing)} away.\n"))
     }
   }
 
-  sections.push("== All pieces ==\nPieces that can go on: {going_on} of {proposals.size}\n")
-  if report.slips_section(company, proposals) is some(section) { sections.push(section) }
-  sections.join("\n")
+  sections.push(section("All pieces", "Pieces that can go on: {going_on} of {proposals.size}\n"))
+  whole_output(sections, company, proposals)
 }
 
 // Those who are away from the usual cast, and then from the others whom the piece could call on.

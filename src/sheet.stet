@@ -5,21 +5,21 @@ import ./company { Company }
 import ./layout { format_table, shown }
 import ./planner { Proposal }
 import ./recasting { recast }
-import ./report
+import ./sections { section, whole_output }
 import ./totals { old_and_new_totals }
+import ./wording { chain_text, lesson_cells, obstacle }
 
 // There's a proposal for each of the company's pieces, in order.
 pub fn render(company: Company, proposals: [Proposal], hours: Hours) -> Text {
   schedule = budget.choose(proposals, hours)
   var sections =
     List.filled_by(proposals.size, at => piece_section(proposals[at], schedule.plans[at]))
-  if learners_section(company, proposals, schedule.plans) is some(section) {
-    sections.push(section)
+  if learners_section(company, proposals, schedule.plans) is some(learners) {
+    sections.push(learners)
   }
 
   sections.push(totals_section(proposals, schedule, hours))
-  if report.slips_section(company, proposals) is some(section) { sections.push(section) }
-  sections.join("\n")
+  whole_output(sections, company, proposals)
 }
 
 fn piece_section(proposal: Proposal, plan: Plan) -> Text {
@@ -28,21 +28,21 @@ fn piece_section(proposal: Proposal, plan: Plan) -> Text {
   var rows: List<List<Text>> = [["Part", "Dancer", "Learner", "Hours", "When away"]]
   for at, part in proposal.piece.parts {
     var row: List<Text> = [shown(part.name), shown(part.dancer)]
-    row += report.lesson_cells(plan.lessons[at])
+    row += lesson_cells(plan.lessons[at])
     row.push(when_away(proposal, plan, at))
     rows.push(row)
   }
 
-  "== {shown(proposal.piece.name)} ==\n{format_table(rows, [:left, :left, :left, :right])}"
+  section(proposal.piece.name, format_table(rows, [:left, :left, :left, :right]))
 }
 
 fn when_away(proposal: Proposal, plan: Plan, absent: Size) -> Text {
   proved require plan.fits(proposal.piece), absent < proposal.piece.parts.size
 
   piece = proposal.piece
-  if recast(piece, plan, absent) is some(moves) { return report.chain_text(piece, moves) }
+  if recast(piece, plan, absent) is some(moves) { return chain_text(piece, moves) }
   if recast(piece, proposal.new_plan, absent) is not none { return "NO COVER: too few hours" }
-  "NO COVER: {report.obstacle(piece, absent)}"
+  "NO COVER: {obstacle(piece, absent)}"
 }
 
 // What one dancer has to learn.
@@ -68,19 +68,21 @@ fn learners_section(company: Company, proposals: [Proposal], plans: [Plan]) -> T
     rows.push([shown(dancer.name), workload.hours.text(), workload.parts.join(", ")])
   }
 
-  "== Who learns what ==\n{format_table(rows, [:left, :right])}"
+  section("Who learns what", format_table(rows, [:left, :right]))
 }
 
 fn totals_section(proposals: [Proposal], schedule: budget.Schedule, hours: Hours) -> Text {
   (before, after) = old_and_new_totals(proposals)
-  totals = """
-    == All pieces ==
+  var lines = """
     Hours used: {schedule.tally.hours} of {hours}
     Old cover kept: {schedule.tally.kept} of {before.covered}
     New cover added: {schedule.tally.added} of {after.covered - before.covered}
 
     """
 
-  better = schedule.better_hours else return totals
-  "{totals}With {better} hours, it could do better.\n"
+  if schedule.better_hours is some(better) {
+    lines.add("With {better} hours, it could do better.\n")
+  }
+
+  section("All pieces", lines)
 }
