@@ -14,16 +14,18 @@ pub fn whole_output(take sections: List<Text>, company: Company, proposals: [Pro
 }
 
 fn slips_section(company: Company, proposals: [Proposal]) -> Text? {
-  var lines = Set<Text>()  // A dancer may be in one `known_by` twice, but gets one line.
+  // Each slip is found once. But no line is printed twice, and two different slips can read the
+  // same if a name has some of a line's own words or punctuation in it.
+  var lines = Set<Text>()
   for skill, dancers in slips.unneeded_skills(company) {
     names = shown_list(dancers.keys())
     lines.add("No part needs the skill \"{shown(skill)}\" ({names}).")
   }
 
-  for at, entry in company.pieces {
-    for (part, dancer) in slips.known_but_not_able(entry, proposals[at].piece) {
+  for proposal in proposals {
+    for (part, dancer) in slips.known_but_not_able(proposal.piece) {
       knows = "{shown(dancer)} knows {shown(part)}"
-      lines.add("{shown(entry.name)}: {knows}, but isn't listed as able to perform it.")
+      lines.add("{shown(proposal.piece.name)}: {knows}, but isn't listed as able to perform it.")
     }
   }
 

@@ -1,6 +1,6 @@
 // Finds what may be a slip in the company file. It may also be meant, so it's never refused.
 import ./casting { Piece }
-import ./company { Company, Dancer, Name, PieceEntry }
+import ./company { Company, Dancer, Name }
 
 // Returns each skill that no part needs, with the dancers who have it, all in the file's order.
 pub fn unneeded_skills(company: Company) -> Map<Name, Set<Name>> {
@@ -41,29 +41,17 @@ spec fn has_skill(dancers: [Dancer], name: Name, skill: Name) -> Bool {
   any dancer in dancers { dancer.name == name and dancer.skills.has(skill) }
 }
 
-// Returns each part and dancer where the file says that they know it, but the old module doesn't
-// list them as able to perform it. `piece` is what the module made of `entry`.
-pub fn known_but_not_able(entry: PieceEntry, piece: Piece) -> List<(Name, Name)> {
-  require piece.parts.size == entry.parts.size
-  claim every name: Name, dancer: Name {
-    result.has((name, dancer)) == any at, part in entry.parts {
-      part.name == name and part.known_by.has(dancer) and not piece.parts[at].able.has(dancer)
+// Returns each part and dancer where the dancer knows the part, but the old module doesn't list
+// them as able to perform it.
+pub fn known_but_not_able(piece: Piece) -> List<(Text, Text)> {
+  claim every name: Text, dancer: Text {
+    result.has((name, dancer)) == any part in piece.parts {
+      part.name == name and part.known_by.has(dancer) and not part.able.has(dancer)
     }
   }
 
-  var found = List<(Name, Name)>()
-  for at, part in entry.parts {
-    invariant every name: Name, dancer: Name {
-      found.has((name, dancer)) == any done in 0..at {
-        entry.parts[done].name == name
-          and entry.parts[done].known_by.has(dancer)
-          and not piece.parts[done].able.has(dancer)
-      }
-    }
-
-    not_able = part.known_by.filter(dancer => not piece.parts[at].able.has(dancer))
-    found += not_able.map(dancer => (part.name, dancer))
-  }
-
-  found
+  piece.parts.flat_map(part => {
+    not_able = part.known_by.keys().filter(dancer => not part.able.has(dancer))
+    not_able.map(dancer => (part.name, dancer))
+  })
 }

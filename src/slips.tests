@@ -163,6 +163,24 @@ test "what's pointed out comes in the file's order, with no line twice" {
     """
 }
 
+test "two different slips that read the same share a line" {
+  company = """
+    \{"dancers": [\{"name": "Ann", "mode": "standing"}, \{"name": "Bo", "mode": "wheelchair"},
+                 \{"name": "Dusk: Bo", "mode": "wheelchair"}],
+     "pieces": [
+      \{"name": "Act 1", "parts": [
+        \{"name": "Moth", "dancer": "Ann", "minutes": 1, "only": "standing",
+         "known_by": ["Dusk: Bo"]}]},
+      \{"name": "Act 1: Dusk", "parts": [
+        \{"name": "Moth", "dancer": "Ann", "minutes": 1, "only": "standing", "known_by": ["Bo"]}]}]}
+    """
+
+  expect run_on(company) == 0
+  expect Stdout.out.ends_with(worth_checking([
+    "Act 1: Dusk: Bo knows Moth, but isn't listed as able to perform it.",
+  ]))
+}
+
 test "the old module's answer says who is able, and not the file" {
   // By the file, Sam is able and Kit isn't. The module says the opposite.
   company = """
