@@ -119,18 +119,35 @@ pub fn Frontier.one_lesson(take pick: Pick, tally: Tally) -> Frontier {
   Frontier { choices: [Choice { tally, picks: Frozen.of(:one(Frozen.of(pick))) }] }
 }
 
-// A choice from this frontier, or else one from the other.
+// A choice from this frontier, or else one from the other. This one's win any tie.
 pub fn Frontier.either(self, other: Frontier) -> Frontier {
   claim every score: Score {
     if @matches(score) or other.matches(score) { result.matches(score) }
   }
 
-  sums = other.merged(@merged([], 0), 1)
-  choices = sums.map(sum => {
-    if sum.first == 0 { @choices[sum.second] } else { other.choices[sum.second] }
-  })
+  var either = Frontier { choices: [] }, done: Size = 0
+  for next in other.choices {
+    while done < @choices.size and not next.tally.goes_before(@choices[done].tally) {
+      either.offer(@choices[done])
+      done += 1
+    }
 
-  Frontier { choices }
+    either.offer(next)
+  }
+
+  for choice in @choices[done..] { either.offer(choice) }
+  either
+}
+
+// Choices are offered in order of their hours, so if any dominates the next, the last one does.
+fn Frontier.offer(edit self, next: Choice) {
+  claim every score: Score {
+    if old @matches(score) or next.tally.score().dominates(score) { @matches(score) }
+  }
+
+  if @choices.last() is not some(last) or not last.tally.dominates(next.tally) {
+    @choices.push(next)
+  }
 }
 
 pub spec fn Frontier.matches_sums_of(self, one: Frontier, other: Frontier) -> Bool {
@@ -146,7 +163,8 @@ pub fn Frontier.both(self, other: Frontier) -> Frontier {
   if @choices.size <= other.choices.size { paired(self, other) } else { paired(other, self) }
 }
 
-// A choice that may yet be dropped, as the positions of what it's made from.
+// A choice that may yet be dropped, as the positions of the two that it's made from. Most are
+// dropped, so `paired` only joins the picks of those that are left.
 data Sum { tally: Tally, first: Size, second: Size }
 
 spec fn has_match(sums: [Sum], score: Score) -> Bool {
@@ -177,7 +195,7 @@ fn paired(short: Frontier, long: Frontier) -> Frontier {
 }
 
 // Adds `extra` to each choice, and merges those with the earlier sums, which win any tie.
-fn Frontier.merged(self, earlier: [Sum], first: Size, extra: Tally = Tally {}) -> List<Sum> {
+fn Frontier.merged(self, earlier: [Sum], first: Size, extra: Tally) -> List<Sum> {
   claim every score: Score {
     if has_match(earlier, score) { has_match(result, score) }
   }
@@ -205,7 +223,7 @@ fn Frontier.merged(self, earlier: [Sum], first: Size, extra: Tally = Tally {}) -
   sums
 }
 
-// Sums are offered in order of their hours, so if any dominates the next, the last one does.
+// Like `Frontier.offer`, for sums.
 fn offer(edit sums: List<Sum>, next: Sum) {
   claim has_match(sums, next.tally.score())
   claim sums == old sums or sums == old sums + [next]

@@ -31,6 +31,11 @@ test "a dearer lesson that covers no better is only taken with the cheaper one" 
   expect dear.or_not().both(cheap.or_not()).parts() == [[], [0], [0, 1]]
 }
 
+test "between choices that tie, the first frontier's is kept" {
+  tally = Tally { kept: 1, hours: 2 }
+  expect lesson(0, tally).either(lesson(1, tally)).parts() == [[0]]
+}
+
 test "a free lesson is always worth taking" {
   expect lesson(0, Tally { added: 1 }).or_not().parts() == [[0]]
 }
