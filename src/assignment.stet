@@ -31,9 +31,9 @@ pub fn fewest_changes(openings: [Opening]) -> List<Text>? {
     }
   }
 
-  (cast, fees) = search(openings)
-  least = lower_bound(openings, fees)
-  if least > openings.size { return none }
+  (found, fees) = search(openings)
+  least = try lower_bound(openings, fees)
+  cast = found else panic("the search got stuck, but its fees allow a cast")
   if count_changes(openings, cast) != least { panic("the cast doesn't match its fees") }
   cast
 }
@@ -43,10 +43,10 @@ fn Opening.cost(self, dancer: Str, fees: Fees) -> Int {
 }
 
 // Whatever the fees are, a cast costs at least what each part's cheapest candidate does, and pays
-// each fee at most once.
-fn lower_bound(openings: [Opening], fees: Fees) -> Int {
+// each fee at most once. Returns none if that shows that there's no cast.
+fn lower_bound(openings: [Opening], fees: Fees) -> Int? {
   claim every cast: List<Text> {
-    if fills(openings, cast) { result <= changes(openings, cast) }
+    if fills(openings, cast) { result is some(least) and least <= changes(openings, cast) }
   }
 
   var total = 0
@@ -56,7 +56,7 @@ fn lower_bound(openings: [Opening], fees: Fees) -> Int {
     }
 
     costs = opening.candidates.map(dancer => opening.cost(dancer, fees))
-    total += costs.min() else return openings.size + 1
+    total += try costs.min()
   }
 
   prove every cast: List<Text> {
@@ -66,7 +66,9 @@ fn lower_bound(openings: [Opening], fees: Fees) -> Int {
     prove fees_paid(fees.entry_list(), cast, cast.size) <= fees.values().sum()
   }
 
-  total - fees.values().sum()
+  // No cast has more changes than it has parts.
+  least = total - fees.values().sum()
+  if least > openings.size { none } else { least }
 }
 
 // Returns none if the cast doesn't fill the parts.
@@ -84,8 +86,8 @@ fn count_changes(openings: [Opening], cast: [Text]) -> Int? {
 }
 
 // Starts from the usual dancers who can stay, and fills the other parts one at a time. If it gets
-// stuck, the cast is of no use, and the fees show that there's none.
-fn search(openings: [Opening]) -> (List<Text>, Fees) {
+// stuck, it returns no cast, and fees that show that there's none.
+fn search(openings: [Opening]) -> (List<Text>?, Fees) {
   var draft = Draft {}, vacancies = List<Size>()
   for at, opening in openings {
     if opening.candidates.has(opening.usual) and not draft.parts.has(opening.usual) {
@@ -96,7 +98,7 @@ fn search(openings: [Opening]) -> (List<Text>, Fees) {
   }
 
   for at in vacancies {
-    if not draft.fill(openings, at) { break }
+    if not draft.fill(openings, at) { return (none, draft.fees) }
   }
 
   var cast = openings.map(opening => opening.usual)
@@ -143,7 +145,8 @@ fn Draft.fill(edit self, openings: [Opening], vacant: Size) -> Bool {
     return true
   }
 
-  // These dancers are one too few for the parts that only they can take.
+  // These dancers are one too few for the parts that only they can take, so raising all their fees
+  // raises the lower bound by at least as much. This takes it past the number of parts.
   for dancer, _ in reached { @fees.get_or_insert(dancer, 0) += openings.size + 1 }
   false
 }

@@ -16,6 +16,12 @@ test "a part that nobody can take, or two that need one dancer, can't be filled"
   expect fewest_changes(openings_of([[1], [1, 2], [2]])) is none
 }
 
+test "a search that gets stuck returns no cast, and fees that rule one out" {
+  openings = openings_of([[1], [1, 2], [2]])
+  (cast, fees) = search(openings)
+  expect cast is none and lower_bound(openings, fees) is none
+}
+
 test "the check refuses someone who isn't a candidate, or who has two parts" {
   expect count_changes(openings_of([[0, 2], [1, 2]]), each(["0", "3"], ["2", "2"])) is none
 }
